@@ -1,0 +1,162 @@
+// What is known about one bank's capacity, and how each piece of evidence changes that.
+//
+// Nobody measures how full a bank is, so this keeps limits on two unknowns: the capacity, and the
+// charge that's missing from it. A site shuts down at the moment when the two are equal.
+import ./units { Energy, Joules }
+
+// Evidence that contradicted what was known. Either could be the mistake, so only a test settles
+// it.
+pub type Doubt =
+  | outlasted   // It survived a cut that was beyond its maximum.
+  | fell_short  // After a partial recharge, it gave out sooner than its minimum allows.
+
+pub type Evidence =
+  | survived(Energy)   // It supplied this much, and the site stayed up.
+  | shut_down          // It ran out.
+  | recharged(Energy)  // It stored this much, unless it filled up first.
+  | unwatched          // Its charge may have gone up or down by any amount.
+  | tested(Energy)     // A proper test measured its capacity.
+  | aged               // What it survived so far is too old to rely on.
+
+pub type Limits {
+  pub readonly rated: Joules,
+  pub readonly at_least: Joules = 0,
+  pub readonly at_most: Joules,
+  pub readonly doubt: Doubt? = none,
+  least_missing: Joules = 0,
+  most_missing: Joules,
+  // Whether the bank was certainly full when it last stopped charging.
+  was_full: Bool = false,
+}
+  claim @at_least <= @at_most <= @rated
+  claim @least_missing <= @most_missing <= @at_most
+
+// Whether a bank that really has this capacity, and is this far from full, is within the limits.
+spec fn Limits.allows(self, capacity: Int, missing: Int) -> Bool {
+  @at_least <= capacity <= @at_most
+    and @least_missing <= missing <= @most_missing
+    and missing <= capacity
+}
+
+pub fn Limits.new(rated: Joules) -> Limits {
+  claim every capacity: Int, missing: Int {
+    if 0 <= missing <= capacity <= rated { result.allows(capacity, missing) }
+  }
+
+  Limits { rated, at_most: rated, most_missing: rated }
+}
+
+// What really happens to a bank: whether this evidence could be seen as the charge that's missing
+// goes from `before` to `after`.
+spec fn could_happen(evidence: Evidence, capacity: Int, before: Int, after: Int) -> Bool {
+  0 <= after <= capacity and match evidence {
+    :survived(drawn) => drawn.least <= after - before <= drawn.most
+    :shut_down => before == capacity and after == capacity
+    :recharged(stored) => before - stored.most <= after <= max(before - stored.least, 0)
+    :unwatched => true
+    :tested(measured) => measured.least <= capacity <= measured.most
+    :aged => after == before
+  }
+}
+
+pub fn Limits.learn(edit self, evidence: Evidence) {
+  // True evidence never rules out the truth, and never casts doubt on a bank.
+  claim every capacity: Int, before: Int, after: Int {
+    if (old self).allows(capacity, before) and could_happen(evidence, capacity, before, after) {
+      @allows(capacity, after) and (@doubt is none or @doubt == old @doubt)
+    }
+  }
+
+  // Nor is a bank ever made to look weaker than it is, even if it has faded below its minimum.
+  claim every capacity: Int, before: Int, after: Int {
+    if 0 <= before <= capacity <= old @at_most
+        and before <= old @most_missing
+        and could_happen(evidence, capacity, before, after) {
+      capacity <= @at_most and after <= @most_missing
+    }
+  }
+
+  // Only a shutdown or a test can lower the maximum.
+  claim if evidence is not (:shut_down | :tested(_)) { @at_most >= old @at_most }
+
+  // A shutdown leaves room for all the charge that may have been missing. Unless the bank began
+  // full, it can't take away a minimum either.
+  claim if evidence is :shut_down {
+    @at_most >= old @most_missing and (old @was_full or @at_least == old @at_least)
+  }
+
+  claim @rated == old @rated
+
+  match evidence {
+    :survived(drawn) => @survive(drawn)
+    :shut_down => @shut_down()
+    :recharged(stored) => @recharge(stored)
+    :unwatched => @lose_track()
+    :tested(measured) => @take_test(measured)
+    :aged => @age()
+  }
+}
+
+fn Limits.survive(edit self, drawn: Energy) {
+  proved = @least_missing + drawn.least
+  if proved > @at_most {
+    // The old maximum is in doubt, and so is the count of missing charge, which relied on it.
+    @doubt = :outlasted
+    @at_most = @rated
+    @most_missing = @rated
+    @was_full = false
+  }
+
+  @most_missing = min(@most_missing + drawn.most, @at_most)
+  @least_missing = min(proved, @rated)
+  @at_least = max(@at_least, @least_missing)
+}
+
+fn Limits.shut_down(edit self) {
+  // From a full bank, a shutdown is as good as a test, and overrules older evidence.
+  claim if old @was_full { @at_most == old @most_missing and @doubt is none }
+
+  is_below_minimum = @most_missing < @at_least
+  if @was_full {
+    if is_below_minimum { @at_least = @least_missing }
+    @at_most = @most_missing
+    @doubt = none
+  } else if is_below_minimum {
+    // The bank may have faded, but its charger may equally have let it down.
+    @doubt = :fell_short
+    @most_missing = @at_most
+  } else {
+    @at_most = @most_missing
+  }
+
+  @was_full = false
+}
+
+fn Limits.recharge(edit self, stored: Energy) {
+  @least_missing = max(@least_missing - stored.most, 0)
+  @most_missing = max(@most_missing - stored.least, 0)
+  @was_full = @most_missing == 0
+}
+
+fn Limits.lose_track(edit self) {
+  @least_missing = 0
+  @most_missing = @at_most
+  @was_full = false
+}
+
+fn Limits.take_test(edit self, measured: Energy) {
+  at_most = min(measured.most, @rated)
+  self = Limits {
+    rated: @rated,
+    at_least: min(measured.least, @rated),
+    at_most,
+    most_missing: at_most,
+  }
+}
+
+// A doubt goes too, since it was about the minimum.
+fn Limits.age(edit self) {
+  @at_least = 0
+  @least_missing = 0
+  @doubt = none
+}

@@ -1,0 +1,34 @@
+// The quantities that the program works in, and how far it trusts a reading of them.
+
+// A million is far beyond any tower, and these ranges keep every product of them within an Int.
+pub type Watts = Int where 0 <= it <= 1_000_000
+pub type WattHours = Int where 0 <= it <= 1_000_000
+pub type Seconds = Int where 0 <= it <= 253_402_300_799  // From 1970 to the end of 9999.
+pub type Joules = Int where 0 <= it <= 1_000_000_000_000_000_000
+
+// An amount that's only known to lie in a range.
+pub data Energy { least: Joules, most: Joules } where least <= most
+
+const meter_error_percent = 5
+
+pub fn joules(energy: WattHours) -> Joules { energy * 3600 }
+
+// What a bank really supplied, if a meter read this load for this long.
+pub fn drawn(load: Watts, duration: Seconds) -> Energy {
+  reading = load * duration
+  error = (reading * meter_error_percent).ceil_div(100)
+  Energy { least: reading - error, most: reading + error }
+}
+
+// What a bank really holds, if a test read this capacity.
+pub fn measured(capacity: WattHours) -> Energy { drawn(capacity, 3600) }
+
+// What a bank stores if it has room. It takes less than it's offered, most of all as it nears full.
+pub fn stored(charger: Watts, duration: Seconds) -> Energy {
+  offered = charger * duration
+  Energy { least: offered / 2, most: offered }
+}
+
+expect drawn(1000, 60) == Energy { least: 57_000, most: 63_000 }
+expect measured(1000) == Energy { least: joules(950), most: joules(1050) }
+expect stored(1000, 60) == Energy { least: 30_000, most: 60_000 }
