@@ -1,0 +1,159 @@
+// The log of what happened at each site and to each bank.
+import csv
+import ./input { Name, Refusal, format_time }
+import ./units { Seconds, WattHours, Watts }
+
+pub type SiteEvent =
+  | load(Watts)
+  | charger(Watts)
+  | mains_off
+  | generator_off
+  | shutdown
+  | mains_on
+  | generator_on
+
+pub type BankEvent = remove(site: Name) | install(site: Name) | tested(WattHours)
+
+pub data SiteEntry { time: Seconds, event: SiteEvent }
+pub data BankEntry { time: Seconds, bank: Name, event: BankEvent }
+
+// Each list is in order of time, and has no entry twice.
+pub type Log {
+  pub readonly sites: Map<Name, List<SiteEntry>> = Map(),
+  pub readonly banks: List<BankEntry> = [],
+}
+
+// Entries with the same time go in the order in which they could have happened, so the order of the
+// rows in a file never matters.
+fn SiteEntry.sort_key(self) -> (Int, Int, Int) {
+  match @event {
+    :load(watts) => (@time, 0, watts)
+    :charger(watts) => (@time, 1, watts)
+    :mains_off => (@time, 2, 0)
+    :generator_off => (@time, 3, 0)
+    :shutdown => (@time, 4, 0)
+    :mains_on => (@time, 5, 0)
+    :generator_on => (@time, 6, 0)
+  }
+}
+
+fn BankEntry.sort_key(self) -> (Int, Int, Text, Text, Int) {
+  match @event {
+    :remove(site) => (@time, 0, @bank, site, 0)
+    :install(site) => (@time, 1, @bank, site, 0)
+    :tested(capacity) => (@time, 2, @bank, "", capacity)
+  }
+}
+
+pub fn Log.new() -> Log { Log {} }
+
+pub fn Log.size(self) -> Int { @banks.size + @sites.map((_, entries) => entries.size).sum() }
+
+// The time of the last entry, or none if there are none.
+pub fn Log.end(self) -> Seconds? {
+  var times = @sites.filter_map((_, entries) => entries.last()?.time)
+  if @banks.last() is some(entry) { times.push(entry.time) }
+  times.max()
+}
+
+pub fn Log.add(edit self, other: Log) {
+  for site, entries in other.sites { @sites.get_or_insert(site, []).extend(entries) }
+  @banks.extend(other.banks)
+  @put_in_order()
+}
+
+// Takes out the other log's entries. Those that aren't here are ignored.
+pub fn Log.forget(edit self, other: Log) {
+  for site, entries in other.sites {
+    wrong = Set.of(entries)
+    if edit @sites.get(site) is some(kept) { kept.retain(entry => not wrong.has(entry)) }
+  }
+
+  @sites.retain((_, entries) => not entries.is_empty())
+  @banks.retain(entry => not other.banks.has(entry))
+}
+
+fn Log.put_in_order(edit self) {
+  for _, edit entries in @sites {
+    entries.sort_by(entry => entry.sort_key())
+    entries.dedup()
+  }
+
+  @banks.sort_by(entry => entry.sort_key())
+  @banks.dedup()
+}
+
+// Refuses two different readings of one thing at one time, since there's no telling which is right.
+pub fn Log.check_readings(self) {
+  for site, entries in @sites {
+    for at in 1..entries.size {
+      if entries[at - 1].time == entries[at].time
+          and (entries[at - 1].event, entries[at].event) is (:load(_), :load(_))
+            | (:charger(_), :charger(_)) {
+        fail Refusal { reason: "{site} has two readings at {format_time(entries[at].time)}" }
+      }
+    }
+  }
+
+  var tests = Set<(Name, Seconds)>()
+  for entry in @banks {
+    if entry.event is :tested(_) and not tests.add((entry.bank, entry.time)) {
+      fail Refusal { reason: "{entry.bank} has two tests at {format_time(entry.time)}" }
+    }
+  }
+}
+
+data Row { time: Text, site: Name?, event: Text, value: Watts?, bank: Name? }
+Row is csv.Csv
+
+// Reads a CSV file of events. A time after `latest` is refused, since one mistyped year would make
+// every real cut look old.
+pub fn parse(text: Str, latest: Int) -> Log {
+  var log = Log {}
+  input.each_row<Row>(text, ["value", "bank"], row => {
+    time = input.parse_time(row.time)
+      else fail Refusal { reason: "expected a time such as 2026-12-01 14:05, not \"{row.time}\"" }
+    if time > latest { fail Refusal { reason: "{row.time} is in the future" } }
+    log.push(time, row)
+  })
+
+  log.put_in_order()
+  log
+}
+
+fn Log.push(edit self, time: Seconds, row: Row) {
+  if row.bank_event() is some(event) {
+    @banks.push(BankEntry { time, bank: row.bank else fail row.lacks("bank"), event })
+  } else {
+    event = row.site_event()
+    @sites.get_or_insert(row.needed_site(), []).push(SiteEntry { time, event })
+  }
+}
+
+fn Row.bank_event(self) -> BankEvent? {
+  match @event {
+    "install" => :install(@needed_site())
+    "remove" => :remove(@needed_site())
+    "test" => :tested(@needed_value())
+    else => none
+  }
+}
+
+fn Row.site_event(self) -> SiteEvent {
+  match @event {
+    "load" => :load(@needed_value())
+    "charger" => :charger(@needed_value())
+    "mains_off" => :mains_off
+    "generator_off" => :generator_off
+    "shutdown" => :shutdown
+    "mains_on" => :mains_on
+    "generator_on" => :generator_on
+    else => fail Refusal { reason: "there's no event called \"{@event}\"" }
+  }
+}
+
+fn Row.needed_site(self) -> Name { @site else fail @lacks("site") }
+
+fn Row.needed_value(self) -> Watts { @value else fail @lacks("value") }
+
+fn Row.lacks(self, column: Str) -> Refusal { Refusal { reason: "{@event} needs a {column}" } }
