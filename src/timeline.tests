@@ -1,0 +1,96 @@
+// A site with a load of 7 and a charger of 9, whose mains is on at time 0.
+fn site(rest: [(Seconds, SiteEvent)]) -> Timeline {
+  start: List<(Seconds, SiteEvent)> = [(0, :load(7)), (0, :charger(9)), (0, :mains_on)]
+  build((start + rest).map(((time, event)) => SiteEntry { time, event }))
+}
+
+fn shown(stretches: [Stretch]) -> Text {
+  stretches.map(stretch => "{stretch.start}-{stretch.end} {stretch.supply}").join(", ")
+}
+
+fn supplies(rest: [(Seconds, SiteEvent)]) -> Text { shown(site(rest).stretches) }
+
+test "the bank carries the site until the generator starts, and again once it stops" {
+  expect supplies([(1, :mains_off), (2, :generator_on), (3, :generator_off), (4, :mains_on)])
+    == "0-1 charging(9), 1-2 battery(7), 2-3 charging(9), 3-4 battery(7)"
+}
+
+test "a cut that's still going on counts only as far as the last entry" {
+  expect supplies([(1, :mains_off), (2, :load(8)), (3, :load(8))])
+    == "0-1 charging(9), 1-2 battery(7), 2-3 battery(8)"
+}
+
+test "a site stays down until power returns, whatever its meter and its alarm say" {
+  expect supplies([(1, :mains_off), (2, :shutdown), (3, :load(1)), (3, :shutdown), (4, :mains_on)])
+    == "0-1 charging(9), 1-2 battery(7), 2-2 ran_out, 2-3 down(7), 3-4 down(7)"
+}
+
+test "a dead bank runs out as the cut begins" {
+  expect supplies([(1, :mains_off), (1, :shutdown), (2, :mains_on)])
+    == "0-1 charging(9), 1-1 ran_out, 1-2 down(7)"
+}
+
+test "a flicker changes nothing, whether the mains was on or off" {
+  expect supplies([(1, :mains_off), (1, :mains_on), (2, :mains_off)])
+    == "0-1 charging(9), 1-2 charging(9)"
+  expect supplies([(1, :mains_off), (2, :mains_off), (2, :mains_on), (3, :mains_on)])
+    == "0-1 charging(9), 1-2 battery(7), 2-3 battery(7)"
+}
+
+test "a lost mains_on isn't read as a long cut" {
+  timeline = site([(1, :mains_off), (5, :load(7)), (8, :mains_off), (9, :mains_on)])
+  expect shown(timeline.stretches) == "0-1 charging(9), 1-5 unknown, 5-8 unknown, 8-9 battery(7)"
+  expect timeline.gaps == [Gap { time: 8, fault: :no_mains_on }]
+}
+
+test "a lost mains_off isn't read as a long recharge" {
+  expect supplies([(8, :mains_on), (9, :mains_off)]) == "0-8 unknown, 8-9 charging(9)"
+}
+
+test "a lost generator row spoils only the time that it could have changed" {
+  expect supplies([(1, :mains_off), (2, :mains_on), (3, :mains_off), (9, :generator_off)])
+    == "0-1 charging(9), 1-2 battery(7), 2-3 charging(9), 3-9 unknown"
+  expect supplies([(1, :mains_off), (2, :generator_on), (9, :generator_on)])
+    == "0-1 charging(9), 1-2 battery(7), 2-9 unknown"
+}
+
+test "a shutdown with the power on says nothing about the bank" {
+  timeline = site([(1, :mains_off), (2, :generator_on), (5, :shutdown), (9, :mains_on)])
+  expect shown(timeline.stretches) == "0-1 charging(9), 1-2 battery(7), 2-5 unknown, 5-9 unknown"
+  expect timeline.gaps == [Gap { time: 5, fault: :powered_shutdown }]
+}
+
+test "nothing is known without a reading, or before the first mains row" {
+  entries: List<(Seconds, SiteEvent)> = [
+    (0, :generator_off),
+    (1, :mains_off),
+    (2, :shutdown),
+    (3, :mains_on),
+    (4, :load(7)),
+  ]
+  expect build(entries.map(((time, event)) => SiteEntry { time, event })).stretches
+    .all(stretch => stretch.supply is :unknown)
+}
+
+test "a period leaves out a shutdown at its edge" {
+  timeline = site([(2, :mains_off), (4, :shutdown), (6, :mains_on)])
+  expect shown(timeline.between(3, 5)) == "3-4 battery(7), 4-4 ran_out, 4-5 down(7)"
+  expect shown(timeline.between(3, 4)) == "3-4 battery(7)"
+  expect shown(timeline.between(4, 9)) == "4-6 down(7)"
+}
+
+test "any entries give stretches with no break between them" (steps: List<(Bool, SiteEvent)>) {
+  var now = 0, rest = List<(Seconds, SiteEvent)>()
+  for (is_later, event) in steps {
+    if is_later { now += 1 }
+    rest.push((now, event))
+  }
+
+  var reached = 0
+  for stretch in site(rest).stretches {
+    expect stretch.start == reached
+    reached = stretch.end
+  }
+
+  expect reached == now
+}
