@@ -1,9 +1,11 @@
 // The quantities that the program works in, and how far it trusts a reading of them.
 
+pub const end_of_time = 253_402_300_799  // Times count from 1970, and this is the end of 9999.
+
 // A million is far beyond any tower, and these ranges keep every product of them within an Int.
 pub type Watts = Int where 0 <= it <= 1_000_000
 pub type WattHours = Int where 0 <= it <= 1_000_000
-pub type Seconds = Int where 0 <= it <= 253_402_300_799  // From 1970 to the end of 9999.
+pub type Seconds = Int where 0 <= it <= end_of_time
 pub type Joules = Int where 0 <= it <= 1_000_000_000_000_000_000
 
 // An amount that's only known to lie in a range.

@@ -1,0 +1,114 @@
+import ./helpers { commission, cut, fleet_of, hour, install, row }
+
+// The limits in Wh of x, a 10 kWh bank that starts at A.
+fn limits_after(rows: [Text]) -> (Int, Int) {
+  start: List<Text> = [commission("A"), commission("B"), install(0, "A", "x")]
+  limits = fleet_of("A, B,", "x,10000 y,10000", start + rows).limits["x"]
+  (limits.at_least / 3600, limits.at_most / 3600)
+}
+
+test "a bank that no cut has tried could hold anything up to its rating" {
+  expect limits_after([]) == (0, 10_000)
+}
+
+test "a survived cut sets a minimum, and a shutdown from full sets both limits" {
+  expect limits_after([cut("A", 20, 22)]) == (1900, 10_000)
+  expect limits_after([cut("A", 20, 30, shutdown: 22)]) == (1900, 2100)
+}
+
+test "a quick shutdown after an hour's recharge doesn't condemn the bank" {
+  expect limits_after([cut("A", 20, 27), cut("A", 28, 35, shutdown: 30)]) == (6650, 8450)
+}
+
+test "a bank takes its limits with it, and learns nothing from the site that it left" {
+  moved = [cut("A", 20, 23), install(30, "A", "y"), cut("A", 50, 59, shutdown: 51)]
+  expect limits_after(moved) == (2850, 10_000)
+  expect limits_after(moved + [install(40, "B", "x"), cut("B", 60, 70, shutdown: 64)])
+    == (3800, 4200)
+}
+
+test "a bank isn't taken to be full when it's fitted" {
+  moved = [row(20 * hour, "A,remove,,x"), install(21, "B", "x"), cut("B", 21, 30, shutdown: 22)]
+  expect limits_after(moved) == (950, 10_000)
+}
+
+test "pulling a bank during a cut isn't held against it" {
+  expect limits_after([cut("A", 20, 30, shutdown: 21), row(21 * hour, "A,remove,,x")])
+    == (950, 10_000)
+}
+
+test "a test replaces what the cuts before it showed" {
+  expect limits_after([cut("A", 20, 30, shutdown: 22), row(40 * hour, ",test,6000,x")])
+    == (5700, 6300)
+}
+
+test "a minimum lapses after 180 days, and a later cut can prove another" {
+  weak = cut("A", 20, 30, shutdown: 23)
+  expect limits_after([weak, row((20 + 180 * 24) * hour, "A,load,1000")]) == (2850, 3150)
+  expect limits_after([weak, row((24 + 180 * 24) * hour, "A,load,1000")]) == (0, 3150)
+  expect limits_after([weak, cut("A", 5000, 5001)]) == (950, 3150)
+}
+
+test "a bank at a site has to be listed, and so has the site" {
+  still_there = Refusal { reason: "x is still at A, so both have to be listed" }
+  expect fleet_of("A,", "", [install(0, "A", "x")]) fails still_there
+  expect fleet_of("", "x,1", [install(0, "A", "x")]) fails still_there
+  expect fleet_of("", "", [install(0, "A", "x"), row(hour, "A,remove,,x")]).limits.is_empty()
+  expect fleet_of("", "x,1 x,2", []) fails Refusal { reason: "x is listed twice" }
+}
+
+type Percent = Int where 0 <= it <= 100
+type MeterPercent = Int where 95 <= it <= 105
+type ChargePercent = Int where 50 <= it <= 100
+type Minutes = Int where 1 <= it <= 900
+type Power = mains | generator | neither
+
+data Period {
+  power: Power,
+  minutes: Minutes,
+  is_busy: Bool,
+  meter: MeterPercent,
+  charge: ChargePercent,
+}
+
+// A real bank, in hundredths of a watt-minute, with the log that its site would write.
+type RealSite { capacity: Int, charge: Int, minute: Int = 0, power: Power = :mains, log: Text = "" }
+
+fn RealSite.note(edit self, cells: Str) { @log += row(@minute * 60, "A,{cells}") }
+
+fn RealSite.live(edit self, period: Period) {
+  if period.power != @power {
+    if @power != :neither { @note("{@power.name}_off") }
+    if period.power != :neither { @note("{period.power.name}_on") }
+    @power = period.power
+  }
+
+  load = if period.is_busy { 2000 } else { 1000 }
+  @note("load,{load}")
+  end = @minute + period.minutes
+  if @power != :neither {
+    @charge = min(@charge + 2000 * period.charge * period.minutes, @capacity)
+  } else if @charge >= load * period.meter * period.minutes {
+    @charge -= load * period.meter * period.minutes
+  } else {
+    @log += row(@minute * 60 + @charge * 60 / (load * period.meter), "A,shutdown")
+    @charge = 0
+  }
+
+  @minute = end
+}
+
+test "a simulated bank's real capacity is always within its limits" (
+  health: Percent,
+  first_charge: Percent,
+  periods: List<Period>,
+) {
+  capacity = 100 * health * 6000
+  var site = RealSite { capacity, charge: capacity * first_charge / 100, minute: 1 }
+  for period in periods { site.live(period) }
+  limits = fleet_of("A,", "x,10000", [commission("A"), install(0, "A", "x"), site.log]).limits["x"]
+
+  // The log rounds each shutdown down to a whole second, in which the site draws up to 2,100 J.
+  rounding = 2100 * site.log.count("shutdown")
+  expect limits.at_least <= health * 100 * 3600 <= limits.at_most + rounding
+}
