@@ -1,4 +1,5 @@
 // The log of what happened at each site and to each bank.
+import bytes { Bytes }
 import csv
 import ./input { Name, Refusal, format_time }
 import ./units { Seconds, WattHours, Watts }
@@ -22,6 +23,8 @@ pub type Log {
   pub readonly sites: Map<Name, List<SiteEntry>> = Map(),
   pub readonly banks: List<BankEntry> = [],
 }
+
+pub Log is Bytes
 
 // Entries with the same time go in the order in which they could have happened, so the order of the
 // rows in a file never matters.
@@ -55,6 +58,17 @@ pub fn Log.end(self) -> Seconds? {
   if @banks.last() is some(entry) { times.push(entry.time) }
   times.max()
 }
+
+pub fn Log.site_names(self) -> Set<Name> {
+  var names = Set.of(@sites.keys())
+  for entry in @banks {
+    if entry.event is :install(site) | :remove(site) { _ = names.add(site) }
+  }
+
+  names
+}
+
+pub fn Log.bank_names(self) -> Set<Name> { Set.of(@banks.map(entry => entry.bank)) }
 
 pub fn Log.add(edit self, other: Log) {
   for site, entries in other.sites { @sites.get_or_insert(site, []).extend(entries) }

@@ -2,6 +2,7 @@
 //
 // The limits are worked out afresh from the whole log. A site that's down sends its rows late, and
 // a late shutdown has to be able to undo what its cut seemed to prove.
+import bytes { Bytes }
 import csv
 import ./capacity { Evidence, Limits }
 import ./events { Log }
@@ -18,6 +19,7 @@ pub data Rating { bank: Name, rated_wh: WattHours }
 Rating is csv.Csv
 
 pub data Records { sites: List<Listing> = [], banks: List<Rating> = [], log: Log = Log.new() }
+pub Records is Bytes { is_saved = true }
 
 pub data Fleet {
   network: Network,

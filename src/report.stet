@@ -1,0 +1,102 @@
+// Words and lays out what the commands print.
+import unicode { Align }
+import ./capacity { Limits }
+import ./fleet { Fleet }
+import ./input { Name, format_time }
+import ./memory { Update }
+import ./units { Joules }
+
+pub fn learned(update: Update) -> Text {
+  var text = "Added {update.rows_added.with_noun("new row", "new rows")}"
+  if update.rows_forgotten > 0 { text += ", and forgot {update.rows_forgotten.with_commas()}" }
+  text += ".\n"
+
+  var rows = List<List<Text>>()
+  for bank, limits in update.after.limits {
+    before = update.before.limits.get(bank) else Limits.new(limits.rated)
+    if capacity_range(before) != capacity_range(limits) {
+      rows.push([
+        bank,
+        whereabouts(update.after, bank),
+        capacity_range(before),
+        capacity_range(limits),
+      ])
+    }
+  }
+
+  text += section("Limits that changed", ["Bank", "Site", "Was (Wh)", "Now (Wh)"], "llrr", rows)
+  text + section(
+    "Gaps in the log, which were left out",
+    ["Site", "Time", "Problem"],
+    "",
+    new_gaps(update),
+  )
+}
+
+fn new_gaps(update: Update) -> List<List<Text>> {
+  var rows = List<List<Text>>()
+  for site in update.after.timelines.keys().sorted() {
+    known = Set.of(update.before.timelines.get(site)?.gaps else [])
+    for gap in update.after.timelines[site].gaps {
+      if not known.has(gap) { rows.push([site, format_time(gap.time), gap.fault.message]) }
+    }
+  }
+
+  rows
+}
+
+pub fn banks(fleet: Fleet) -> Text {
+  rows = fleet.limits.map((bank, limits) => bank_row(fleet, bank, limits))
+  if rows.is_empty() { return "No banks are listed.\n" }
+  header: List<Text> = ["Bank", "Site", "Rated (Wh)", "Holds (Wh)", "Lasts (h:mm)", "Doubt"]
+  columns(header, "llrrr", rows)
+}
+
+fn bank_row(fleet: Fleet, bank: Name, limits: Limits) -> List<Text> {
+  doubt = match limits.doubt {
+    some(:outlasted) => "outlasted its maximum"
+    some(:fell_short) => "fell short of its minimum"
+    none => ""
+  }
+
+  [
+    bank,
+    whereabouts(fleet, bank),
+    floor_wh(limits.rated),
+    capacity_range(limits),
+    endurance(fleet, bank, limits) else "-",
+    doubt,
+  ]
+}
+
+// How long the bank would last from full, at its site's latest load.
+fn endurance(fleet: Fleet, bank: Name, limits: Limits) -> Text? {
+  load = try fleet.timelines[try fleet.placement.site_of(bank)].load
+  shortest = limits.at_least / (load * 60)
+  longest = limits.at_most.ceil_div(load * 60)
+  "{hours_and_minutes(shortest)} to {hours_and_minutes(longest)}"
+}
+
+fn hours_and_minutes(minutes: Int) -> Text { "{minutes / 60}:{(minutes % 60).zero_pad(2)}" }
+
+fn whereabouts(fleet: Fleet, bank: Name) -> Text { fleet.placement.site_of(bank) else "(store)" }
+
+// Rounds outward, so that the range that's shown still holds the truth.
+fn capacity_range(limits: Limits) -> Text {
+  "{floor_wh(limits.at_least)} to {limits.at_most.ceil_div(3600).with_commas()}"
+}
+
+fn floor_wh(energy: Joules) -> Text { (energy / 3600).with_commas() }
+
+// A table under a title, or nothing if there are no rows.
+fn section(title: Str, header: [Text], alignments: Str, rows: [List<Text>]) -> Text {
+  if rows.is_empty() { "" } else { "\n{title}\n{columns(header, alignments, rows)}" }
+}
+
+// `alignments` has an l or an r for each column, and any later ones are aligned left.
+fn columns(header: [Text], alignments: Str, rows: [List<Text>]) -> Text {
+  aligns = alignments.bytes.map(letter => if letter == 'r' { Align.right } else { Align.left })
+  var lines: List<List<Text>> = [header]
+  lines.extend(rows)
+  unicode.format_table(lines, aligns)
+}
