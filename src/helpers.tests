@@ -35,3 +35,28 @@ pub fn fleet_of(sites: Str, banks: Str, rows: [Text]) -> Fleet {
     log: events.parse("time,site,event,value,bank\n{rows.join("")}", Int.max_value()),
   })
 }
+
+type Hours = Int where 0 <= it <= 7
+type Choice = Int where 0 <= it <= 6
+
+// A generated site. Its bank was tested at `capacity` kWh, and it has a cut on each of a few days.
+pub data Sketch { relay: Choice, capacity: Hours, cuts: [(Hours, Hours); 3] }
+pub type Sketches = List<Sketch> where it.size <= 7
+
+// Site s0 has bank b0, and so on. Each spare is a bank in the store, tested at that many kWh.
+pub fn sketched_fleet(sketches: Sketches, spares: [Int] = []) -> Fleet {
+  var sites = List<Text>(), rows = List<Text>()
+  for at, sketch in sketches {
+    relay = sketch.relay % (at + 1)
+    sites.push(if relay == at { "s{at}," } else { "s{at},s{at - 1 - relay}" })
+    rows.extend([commission("s{at}"), install(0, "s{at}", "b{at}")])
+    for day, (start, length) in sketch.cuts {
+      rows.push(cut("s{at}", 1 + day * 16 + start, 2 + day * 16 + start + length))
+    }
+  }
+
+  capacities = sketches.map(sketch => Int(sketch.capacity)) + spares
+  for at, capacity in capacities { rows.push(row(99 * hour, ",test,{capacity * 1000},b{at}")) }
+  banks = List.filled_by(capacities.size, at => "b{at},10000")
+  fleet_of(sites.join(" "), banks.join(" "), rows)
+}
