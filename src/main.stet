@@ -3,11 +3,13 @@ import cli
 import io
 import system
 import ./events { Log }
-import ./fleet
+import ./fleet { Fleet }
 import ./input { Refusal }
 import ./memory { News }
 import ./network
+import ./plan { Request }
 import ./report
+import ./units { WattHours }
 
 // Learns how long each tower's batteries last from ordinary power cuts.
 data Options {
@@ -18,6 +20,7 @@ data Options {
 type Command =
   | learn(logs: List<cli.File>, Learn)  // read new events, and update each bank's limits
   | banks                               // show each bank's limits
+  | plan(Planning)                      // replay recent cuts, and say where banks should go
 
 data Learn {
   sites: cli.File?,        // the full list of sites, in place of the remembered one
@@ -25,8 +28,15 @@ data Learn {
   forget: List<cli.File>,  // a log of wrong rows, to take out before the new ones go in
 }
 
+data Planning {
+  new: Size,            // how many new banks there are
+  size: WattHours = 0,  // each new bank's usable capacity
+  days: Size = 30,      // how many days of cuts to replay
+} where new == 0 or size > 0, "--new needs a --size", days > 0, "--days has to be at least 1"
+
 Options is cli.Cli { command as "COMMAND" }
 Learn is cli.Cli
+Planning is cli.Cli { new as "--new COUNT", size as "--size WH" }
 
 // How far a site's clock may be ahead of this computer's.
 const clock_slack = 24h
@@ -53,11 +63,22 @@ fn read_news(logs: [cli.File], options: Learn) -> News {
   news
 }
 
+fn plan_report(known: Fleet, options: Planning) -> Text {
+  request = Request {
+    new_banks: options.new,
+    new_capacity: units.joules(options.size),
+    days: options.days,
+  }
+
+  report.planned(known, request, plan.make(known, request))
+}
+
 fn run(options: Options) -> Text {
   path: Path = options.memory?.path() else "batteries.memory"
   match options.command {
     :learn(logs, learn) => report.learned(memory.learn(path, read_news(logs, learn)))
     :banks => report.banks(memory.load(path))
+    :plan(planning) => plan_report(memory.load(path), planning)
   }
 }
 

@@ -64,6 +64,25 @@ test "each run updates the limits, and a late shutdown corrects them" with scena
   })
 }
 
+test "the plan ranks replacements" with scenarios {
+  with_tool(() => {
+    expect output("plan --new 0") == "There are no cuts to replay yet."
+    _ = output("learn cut shutdown")
+    expect output("plan --new 2 --size 4000") == """
+      Replayed the cuts from 2020-02-01 15:00 to 2020-03-02 15:00.
+      Tower-minutes lost: 174 with today's banks, and 60 with this plan.
+
+      Fit new 4,000 Wh banks, in this order
+      Rank  Site  Relays for  Take out      Holds (Wh)  Saves (min)
+         1  Kano           0  B1        1,900 to 2,100          114
+
+      Keep 1 new bank back: no other site is known to need one.
+      """
+    expect run_command("plan --new 2").stderr.contains("--new needs a --size")
+    expect run_command("plan --new 0 --days 0").exit_code == 2
+  })
+}
+
 test "a gap in the log is reported once" with scenarios {
   with_tool(() => {
     expect output("learn shutdown")

@@ -4,6 +4,7 @@ import ./capacity { Limits }
 import ./fleet { Fleet }
 import ./input { Name, format_time }
 import ./memory { Update }
+import ./plan { Move, Plan, Request }
 import ./units { Joules }
 
 pub fn learned(update: Update) -> Text {
@@ -77,7 +78,54 @@ fn endurance(fleet: Fleet, bank: Name, limits: Limits) -> Text? {
   "{hours_and_minutes(shortest)} to {hours_and_minutes(longest)}"
 }
 
-fn hours_and_minutes(minutes: Int) -> Text { "{minutes / 60}:{(minutes % 60).zero_pad(2)}" }
+pub fn planned(fleet: Fleet, request: Request, plan: Plan) -> Text {
+  if fleet.timelines.all((_, site) => site.stretches.is_empty()) {
+    return "There are no cuts to replay yet.\n"
+  }
+
+  var text = "Replayed the cuts from {format_time(plan.start)} to {format_time(fleet.now)}.\n"
+  text += "Tower-minutes lost: {minutes(plan.lost_before)} with today's banks, "
+  text += "and {minutes(plan.lost_after)} with this plan.\n"
+  text + replacements(fleet, request, plan)
+}
+
+fn replacements(fleet: Fleet, request: Request, plan: Plan) -> Text {
+  rows = List.filled_by(plan.replacements.size, at => {
+    rank: List<Text> = ["{at + 1}"]
+    rank + move_cells(fleet, plan.replacements[at])
+  })
+
+  var text = section(
+    "Fit new {floor_wh(request.new_capacity)} Wh banks, in this order",
+    ["Rank", "Site", "Relays for", "Take out", "Holds (Wh)", "Saves (min)"],
+    "rlrlrr",
+    rows,
+  )
+
+  unused = request.new_banks - plan.replacements.size
+  if not plan.is_best {
+    text += "\nA route has too many weak sites to try every choice, so a better one may exist.\n"
+  } else if unused > 0 {
+    text += "\nKeep {unused.with_noun("new bank", "new banks")} back: "
+    text += "no other site is known to need one.\n"
+  }
+
+  text
+}
+
+fn move_cells(fleet: Fleet, move: Move) -> List<Text> {
+  [
+    fleet.network.towers[move.tower].name,
+    "{fleet.network.count_behind(move.tower)}",
+    move.takes_out else "(no bank)",
+    move.takes_out.map(bank => capacity_range(fleet.limits[bank])) else "-",
+    minutes(move.saving),
+  ]
+}
+
+fn minutes(seconds: Int) -> Text { ((seconds + 30) / 60).with_commas() }
+
+fn hours_and_minutes(total: Int) -> Text { "{total / 60}:{(total % 60).zero_pad(2)}" }
 
 fn whereabouts(fleet: Fleet, bank: Name) -> Text { fleet.placement.site_of(bank) else "(store)" }
 
