@@ -77,6 +77,11 @@ test "the plan ranks replacements" with scenarios {
          1  Kano           0  B1        1,900 to 2,100          114
 
       Keep 1 new bank back: no other site is known to need one.
+
+      Left in the store
+      Bank      Holds (Wh)  Could serve
+      B1    1,900 to 2,100  nowhere that's proved
+      B2        0 to 5,000  nowhere that's proved
       """
     expect run_command("plan --new 2").stderr.contains("--new needs a --size")
     expect run_command("plan --new 0 --days 0").exit_code == 2

@@ -17,6 +17,8 @@ pub fn Placement.new() -> Placement { Placement {} }
 
 pub fn Placement.bank_at(self, site: Str) -> Name? { @banks.get(site) }
 
+pub fn Placement.placed_banks(self) -> Set<Name> { Set.of(@banks.values()) }
+
 pub fn Placement.site_of(self, bank: Str) -> Name? {
   claim (result is none) == every _, held in @banks { held != bank }
   claim if result is some(site) { @banks.get(site) == bank }

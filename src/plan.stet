@@ -1,8 +1,10 @@
 // Decides what to do with the banks.
 //
 // A bank that's in service gets the benefit of the doubt, and is counted at its maximum, so that
-// scarce banks go only where the old ones are known to be too weak.
+// scarce banks go only where the old ones are known to be too weak. A used bank that's moved
+// gets none, and is counted at the minimum that it has proved.
 import ./allocation
+import ./capacity { Limits }
 import ./fleet { Fleet, seconds_per_day }
 import ./input { Name }
 import ./placement { Placement }
@@ -14,16 +16,23 @@ pub data Request { new_banks: Size, new_capacity: Joules, days: Size }
 // A saving is in tower-seconds, and is on top of those of the moves before it.
 pub data Move { tower: Size, takes_out: Name?, saving: Int }
 
+pub data Reuse { bank: Name, move: Move }
+
+// A bank that's left in the store, and the towers whose recent cuts it would all have covered.
+pub data Spare { bank: Name, enough_for: List<Size> }
+
 pub data Plan {
   start: Seconds,
   lost_before: Int,
   lost_after: Int,
   replacements: List<Move>,
   is_best: Bool,
+  reuses: List<Reuse>,
+  spares: List<Spare>,
 }
 
 // The fleet as it would be after the moves so far.
-type Draft { fleet: read Fleet, replay: Replay, placement: Placement }
+type Draft { fleet: read Fleet, replay: Replay, placement: Placement, changed: Set<Size> = Set() }
 
 pub fn make(fleet: Fleet, request: Request) -> Plan {
   claim result.replacements.size <= request.new_banks
@@ -34,12 +43,15 @@ pub fn make(fleet: Fleet, request: Request) -> Plan {
   chosen = allocation.allocate(replay, request.new_banks, request.new_capacity)
   var draft = Draft { fleet, replay, placement: fleet.placement }
   replacements = draft.replace_in_order(chosen.towers, request.new_capacity)
+  reuses = draft.reuse()
   Plan {
     start,
     lost_before: replay.lost(),
     lost_after: draft.replay.lost(),
     replacements,
     is_best: chosen.is_best,
+    reuses,
+    spares: draft.spares(),
   }
 }
 
@@ -68,5 +80,60 @@ fn Draft.fit(edit self, tower: Size, capacity: Joules) -> Move {
 
   @placement.clear(site)
   @replay.fit(tower, capacity)
+  _ = @changed.add(tower)
   move
+}
+
+// What a used bank can be relied on for.
+pub fn dependable(limits: Limits) -> Joules {
+  claim result <= limits.at_least
+
+  if limits.doubt is none { limits.at_least } else { 0 }
+}
+
+// The banks in the store, weakest first, with what each can be relied on for.
+fn Draft.store(self) -> List<(Name, Joules)> {
+  placed = @placement.placed_banks()
+  @fleet.limits
+    .filter_map((bank, limits) => if placed.has(bank) { none } else { (bank, dependable(limits)) })
+    .sorted_by(pair => pair.1)
+}
+
+// Finds where the strongest bank in the store would save the most, and sends the weakest that does
+// as well there. Each bank that comes out joins the store, and may be sent on in its turn.
+fn Draft.reuse(edit self) -> List<Reuse> {
+  var reuses = List<Reuse>()
+  loop {
+    store = @store()
+    (_, strongest) = store.last() else return reuses
+    (tower, saving) = @best_site(strongest) else return reuses
+    (bank, capacity) = store.first_where(pair => @replay.saving(tower, pair.1) == saving)
+      else panic("the strongest bank saves that much")
+
+    reuses.push(Reuse { bank, move: @fit(tower, capacity) })
+    @placement.install(bank, @fleet.network.towers[tower].name) catch _ {
+      panic("a bank in the store is at no site")
+    }
+  }
+}
+
+// The tower where a bank would save the most, and how much. No site is given a bank twice.
+fn Draft.best_site(self, capacity: Joules) -> (Size, Int)? {
+  var best: (Size, Int)? = none
+  for tower, current in @replay.capacities {
+    if capacity <= current or @changed.has(tower) { continue }
+    saving = @replay.saving(tower, capacity)
+    if saving > (best?.1 else 0) { best = (tower, saving) }
+  }
+
+  best
+}
+
+fn Draft.spares(self) -> List<Spare> {
+  towers = List.filled_by(@replay.down.size, tower => Size(tower))
+  had_cuts = towers.filter(tower => not @replay.down_with(tower, 0).is_empty())
+  @store().reversed().map(((bank, capacity)) => Spare {
+    bank,
+    enough_for: had_cuts.filter(tower => @replay.down_with(tower, capacity).is_empty()),
+  })
 }

@@ -1,4 +1,4 @@
-import ./helpers { Sketches, commission, cut, fleet_of, install, sketched_fleet }
+import ./helpers { Sketches, commission, cut, fleet_of, hour, install, row, sketched_fleet }
 
 fn plan_for(fleet: Fleet, new_banks: Size, days: Size = 30) -> Plan {
   make(fleet, Request { new_banks, new_capacity: units.joules(9000), days })
@@ -36,12 +36,74 @@ test "only recent cuts count" {
   expect plan_for(fleet, 1, days: 1 << 56).replacements.size == 1
 }
 
+fn reused(fleet: Fleet, plan: Plan) -> List<Text> {
+  plan.reuses.map(reuse => "{reuse.bank} to {fleet.network.towers[reuse.move.tower].name}")
+}
+
+test "a bank that comes out of one site can serve at a weaker one" {
+  fleet = fleet_of("A, B, C,", "a,9000 b,9000 c,9000", [
+    equipped("A") + cut("A", 20, 29, shutdown: 24),
+    equipped("B") + cut("B", 20, 23, shutdown: 22) + cut("B", 40, 43, shutdown: 42),
+    equipped("C") + cut("C", 20, 21, shutdown: 20),
+  ])
+
+  plan = plan_for(fleet, 1)
+  expect sites(fleet, plan.replacements) == ["A"] and plan.lost_after == 0
+  expect reused(fleet, plan) == ["a to B", "b to C"]
+}
+
+test "the weakest bank that's enough is sent, and a stronger one is kept as a spare" {
+  fleet = fleet_of("A, B, C,", "a,9000 big,9000 small,9000 untried,9000", [
+    equipped("A") + cut("A", 20, 23, shutdown: 21),
+    commission("C"),
+    row(30 * hour, ",test,8000,big") + row(30 * hour, ",test,4000,small"),
+  ])
+
+  plan = plan_for(fleet, 0)
+  expect reused(fleet, plan) == ["small to A"]
+  expect plan.spares.map(spare => (spare.bank, spare.enough_for.size))
+    == [("big", 1), ("a", 0), ("untried", 0)]
+}
+
+test "a bank that's in doubt isn't sent anywhere" {
+  fleet = fleet_of("A, B,", "a,9000 b,9000", [
+    equipped("A") + cut("A", 20, 23, shutdown: 21),
+    equipped("B") + cut("B", 20, 50) + row(60 * hour, "B,remove,,b"),
+  ])
+
+  expect fleet.limits["b"].doubt is :outlasted and plan_for(fleet, 0).reuses.is_empty()
+}
+
 type Banks = Int where 0 <= it <= 4
 
-test "the savings add up to the whole, so no minute is saved twice" (
+type Spares = List<Banks> where it.size <= 3
+
+test "carrying out a plan moves only banks that are free, and saves what it said" (
   sketches: Sketches,
   banks: Banks,
+  spares: Spares,
 ) {
-  plan = plan_for(sketched_fleet(sketches), banks)
-  expect plan.replacements.sum(move => move.saving) == plan.lost_before - plan.lost_after
+  fleet = sketched_fleet(sketches, spares.map(kwh => 2 * kwh))
+  plan = plan_for(fleet, banks)
+  var replay = Replay.new(fleet, 0, limits => limits.at_most), visited = Set<Size>()
+  var store = Set.of(List.filled_by(spares.size, at => "b{sketches.size + at}"))
+  var moves: List<(Name?, Move)> = plan.replacements.map(move => (none, move))
+  for reuse in plan.reuses { moves.push((reuse.bank, reuse.move)) }
+
+  expect plan.lost_before == replay.lost()
+  for (used, move) in moves {
+    before = replay.lost()
+    if used is some(bank) {
+      expect store.has(bank) and move.saving > 0
+      _ = store.swap_remove(bank)
+    }
+
+    replay.fit(move.tower, used.map(bank => fleet.limits[bank].at_least) else units.joules(9000))
+    expect move.saving == before - replay.lost() and visited.add(move.tower)
+    old_bank = fleet.network.towers[move.tower].name.replace("s", "b")
+    expect move.takes_out == old_bank and store.add(old_bank)
+  }
+
+  expect plan.lost_after == replay.lost()
+  expect plan.spares.map(spare => spare.bank).sorted() == store.keys().sorted()
 }

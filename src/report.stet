@@ -4,7 +4,7 @@ import ./capacity { Limits }
 import ./fleet { Fleet }
 import ./input { Name, format_time }
 import ./memory { Update }
-import ./plan { Move, Plan, Request }
+import ./plan { Move, Plan, Request, Spare }
 import ./units { Joules }
 
 pub fn learned(update: Update) -> Text {
@@ -86,7 +86,7 @@ pub fn planned(fleet: Fleet, request: Request, plan: Plan) -> Text {
   var text = "Replayed the cuts from {format_time(plan.start)} to {format_time(fleet.now)}.\n"
   text += "Tower-minutes lost: {minutes(plan.lost_before)} with today's banks, "
   text += "and {minutes(plan.lost_after)} with this plan.\n"
-  text + replacements(fleet, request, plan)
+  text + replacements(fleet, request, plan) + reuses(fleet, plan) + spares(fleet, plan)
 }
 
 fn replacements(fleet: Fleet, request: Request, plan: Plan) -> Text {
@@ -111,6 +111,39 @@ fn replacements(fleet: Fleet, request: Request, plan: Plan) -> Text {
   }
 
   text
+}
+
+fn reuses(fleet: Fleet, plan: Plan) -> Text {
+  rows = plan.reuses.map(reuse => {
+    cells: List<Text> = [reuse.bank, floor_wh(fleet.limits[reuse.bank].at_least)]
+    cells + move_cells(fleet, reuse.move)
+  })
+
+  section(
+    "Move used banks, in this order",
+    ["Bank", "Proved (Wh)", "To", "Relays for", "Take out", "Holds (Wh)", "Saves (min)"],
+    "lrlrlrr",
+    rows,
+  )
+}
+
+fn spares(fleet: Fleet, plan: Plan) -> Text {
+  rows: List<List<Text>> = plan.spares.map(spare => [
+    spare.bank,
+    capacity_range(fleet.limits[spare.bank]),
+    spare_advice(fleet, spare),
+  ])
+
+  section("Left in the store", ["Bank", "Holds (Wh)", "Could serve"], "lr", rows)
+}
+
+const sites_named = 3
+
+fn spare_advice(fleet: Fleet, spare: Spare) -> Text {
+  if spare.enough_for.is_empty() { return "nowhere that's proved" }
+  names = spare.enough_for.first_items(sites_named).map(tower => fleet.network.towers[tower].name)
+  others = spare.enough_for.size - names.size
+  "as a spare for {names.join(", ")}{if others > 0 { " and {others} more" } else { "" }}"
 }
 
 fn move_cells(fleet: Fleet, move: Move) -> List<Text> {
