@@ -46,6 +46,13 @@ pub fn Limits.new(rated: Joules) -> Limits {
   Limits { rated, at_most: rated, most_missing: rated }
 }
 
+// What a used bank can be relied on for.
+pub fn Limits.dependable(self) -> Joules {
+  claim result <= @at_least
+
+  if @doubt is none { @at_least } else { 0 }
+}
+
 // What really happens to a bank: whether this evidence could be seen as the charge that's missing
 // goes from `before` to `after`.
 spec fn could_happen(evidence: Evidence, capacity: Int, before: Int, after: Int) -> Bool {

@@ -25,8 +25,9 @@ pub data Fleet {
   network: Network,
   timelines: Map<Name, Timeline>,  // There's one for each listed site, and each site in the log.
   placement: Placement,
-  limits: Map<Name, Limits>,  // For each listed bank, in order of name.
-  now: Seconds,               // The end of the log.
+  fitted: Map<Name, Seconds>,  // When each bank was last installed, if it ever was.
+  limits: Map<Name, Limits>,   // For each listed bank, in order of name.
+  now: Seconds,                // The end of the log.
 }
 
 pub fn parse_ratings(text: Str) -> List<Rating> {
@@ -45,6 +46,7 @@ pub fn Fleet.new(records: Records) -> Fleet {
       records.log.sites.map((site, entries) => (site, timeline.build(entries)))
     ),
     placement: history.placement,
+    fitted: Map.of_pairs(history.stays.map((bank, stays) => (bank, stays[stays.size - 1].from))),
     limits: Map(),
     now: records.log.end() else 0,
   }

@@ -66,7 +66,13 @@ test "each run updates the limits, and a late shutdown corrects them" with scena
 
 test "the plan ranks replacements" with scenarios {
   with_tool(() => {
-    expect output("plan --new 0") == "There are no cuts to replay yet."
+    expect output("plan --new 0") == """
+      There are no cuts to replay yet.
+
+      Sites that need a proper test
+      Site  Bank   Holds (Wh)  At stake (min)  Why
+      Kano  B1    0 to 10,000               0  cuts have proved under half of its rating
+      """
     _ = output("learn cut shutdown")
     expect output("plan --new 2 --size 4000") == """
       Replayed the cuts from 2020-02-01 15:00 to 2020-03-02 15:00.
@@ -88,11 +94,12 @@ test "the plan ranks replacements" with scenarios {
   })
 }
 
-test "a gap in the log is reported once" with scenarios {
+test "a gap in the log is reported when it's found, and counted in the plan" with scenarios {
   with_tool(() => {
     expect output("learn shutdown")
       .ends_with("Kano  2020-03-02 12:00  it shut down while the log says that it had power")
     expect output("learn shutdown") == "Added 0 new rows."
+    expect output("plan --new 0").contains("That leaves out 1 gap in the log.")
   })
 }
 

@@ -4,9 +4,9 @@
 // scarce banks go only where the old ones are known to be too weak. A used bank that's moved
 // gets none, and is counted at the minimum that it has proved.
 import ./allocation
-import ./capacity { Limits }
 import ./fleet { Fleet, seconds_per_day }
 import ./input { Name }
+import ./inspection { Inspection }
 import ./placement { Placement }
 import ./replay { Replay }
 import ./units { Joules, Seconds }
@@ -29,6 +29,7 @@ pub data Plan {
   is_best: Bool,
   reuses: List<Reuse>,
   spares: List<Spare>,
+  inspections: List<Inspection>,  // Of the sites that keep their banks.
 }
 
 // The fleet as it would be after the moves so far.
@@ -52,6 +53,7 @@ pub fn make(fleet: Fleet, request: Request) -> Plan {
     is_best: chosen.is_best,
     reuses,
     spares: draft.spares(),
+    inspections: inspection.list(fleet, draft.replay, draft.changed),
   }
 }
 
@@ -84,18 +86,11 @@ fn Draft.fit(edit self, tower: Size, capacity: Joules) -> Move {
   move
 }
 
-// What a used bank can be relied on for.
-pub fn dependable(limits: Limits) -> Joules {
-  claim result <= limits.at_least
-
-  if limits.doubt is none { limits.at_least } else { 0 }
-}
-
 // The banks in the store, weakest first, with what each can be relied on for.
 fn Draft.store(self) -> List<(Name, Joules)> {
   placed = @placement.placed_banks()
   @fleet.limits
-    .filter_map((bank, limits) => if placed.has(bank) { none } else { (bank, dependable(limits)) })
+    .filter_map((bank, limits) => if placed.has(bank) { none } else { (bank, limits.dependable()) })
     .sorted_by(pair => pair.1)
 }
 

@@ -80,13 +80,19 @@ fn endurance(fleet: Fleet, bank: Name, limits: Limits) -> Text? {
 
 pub fn planned(fleet: Fleet, request: Request, plan: Plan) -> Text {
   if fleet.timelines.all((_, site) => site.stretches.is_empty()) {
-    return "There are no cuts to replay yet.\n"
+    return "There are no cuts to replay yet.\n{inspections(fleet, plan)}"
   }
 
   var text = "Replayed the cuts from {format_time(plan.start)} to {format_time(fleet.now)}.\n"
   text += "Tower-minutes lost: {minutes(plan.lost_before)} with today's banks, "
   text += "and {minutes(plan.lost_after)} with this plan.\n"
-  text + replacements(fleet, request, plan) + reuses(fleet, plan) + spares(fleet, plan)
+  gaps = fleet.timelines.map((_, site) => site.gaps.count(gap => gap.time > plan.start)).sum()
+  if gaps > 0 {
+    text += "That leaves out {gaps.with_noun("gap", "gaps")} in the log.\n"
+  }
+
+  text += replacements(fleet, request, plan) + reuses(fleet, plan)
+  text + spares(fleet, plan) + inspections(fleet, plan)
 }
 
 fn replacements(fleet: Fleet, request: Request, plan: Plan) -> Text {
@@ -144,6 +150,19 @@ fn spare_advice(fleet: Fleet, spare: Spare) -> Text {
   names = spare.enough_for.first_items(sites_named).map(tower => fleet.network.towers[tower].name)
   others = spare.enough_for.size - names.size
   "as a spare for {names.join(", ")}{if others > 0 { " and {others} more" } else { "" }}"
+}
+
+fn inspections(fleet: Fleet, plan: Plan) -> Text {
+  rows: List<List<Text>> = plan.inspections.map(inspection => [
+    fleet.network.towers[inspection.tower].name,
+    inspection.bank,
+    capacity_range(fleet.limits[inspection.bank]),
+    minutes(inspection.at_stake),
+    inspection.reason.message,
+  ])
+
+  header: List<Text> = ["Site", "Bank", "Holds (Wh)", "At stake (min)", "Why"]
+  section("Sites that need a proper test", header, "llrr", rows)
 }
 
 fn move_cells(fleet: Fleet, move: Move) -> List<Text> {
