@@ -82,7 +82,7 @@ test "the plan ranks replacements" with scenarios {
       Rank  Site  Relays for  Take out      Holds (Wh)  Saves (min)
          1  Kano           0  B1        1,900 to 2,100          114
 
-      Keep 1 new bank back: no other site is known to need one.
+      Keep 1 new bank back: no other site is known to gain from one.
 
       Left in the store
       Bank      Holds (Wh)  Could serve

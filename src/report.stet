@@ -113,7 +113,7 @@ fn replacements(fleet: Fleet, request: Request, plan: Plan) -> Text {
     text += "\nA route has too many weak sites to try every choice, so a better one may exist.\n"
   } else if unused > 0 {
     text += "\nKeep {unused.with_noun("new bank", "new banks")} back: "
-    text += "no other site is known to need one.\n"
+    text += "no other site is known to gain from one.\n"
   }
 
   text
