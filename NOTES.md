@@ -23,3 +23,38 @@ SPEC.md is a brief, so these were decided without the owner.
    used bank for no more than it has proved.
 7. Reading a log twice or out of order changes nothing, and a run that fails loses nothing that was
    remembered.
+
+## Other rules
+**The log**
+- Rows with the same time happen in this order: readings, power going off, a shutdown, power coming
+  on. A bank is removed, then installed, then tested.
+- A row that can't follow the ones before it, such as a second `mains_off`, means that one was lost.
+  The time in question proves nothing, and isn't replayed.
+- Nothing is learned before a site's first mains row, or without its load and charger readings.
+- A cut that's still going on counts only as far as the site's last row.
+- A shutdown that's missing from the log can't be noticed, unless the bank outlasts its maximum.
+- A load of 0, a load read while the site is down, and a repeated shutdown are ignored.
+- A run is refused whole for a row that's over a day in the future, an unknown name, two different
+  readings at one time, or a bank that's installed before it has left its last site.
+- Watts and watt-hours go up to a million.
+- `--sites` and `--banks` replace the remembered lists. To scrap a bank, log its `remove` and leave
+  it off the list. A bank and its site both stay listed while it's there.
+
+**The limits**
+- "Now" is the time of the log's last row, for the 180 days and for the replay.
+- No bank is credited with more than its rating, and none is taken to be full when it's fitted.
+- A test, or a shutdown from full, overrules older evidence that disagrees.
+- A bank is in doubt if it outlasts its maximum, which then goes back to its rating, or if it falls
+  short of its minimum after a partial recharge. A test, a shutdown from full or 180 days ends that.
+- A shutdown at the moment when a bank is fitted or pulled isn't held against it.
+
+**The plan**
+- A replay starts with full banks, and they're full again after a gap. They store three quarters of
+  what the charger offers. A site with no bank is down for every cut.
+- New banks are placed first, without regard to the used ones. None goes where it saves nothing.
+- Used banks are then placed one at a time, which may not be the best use of them all. Of those that
+  save the same, the weakest goes. A bank in doubt is relied on for nothing. No site changes twice.
+- A bank left in the store is a spare for the sites whose recent cuts it would all have covered.
+- A site that keeps its bank needs a test if the bank is in doubt or a reading is missing. It also
+  does if the limits are over a quarter of the rating apart, and the bank either shut down during
+  the replayed days or has proved less than half of its rating.
