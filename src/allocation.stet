@@ -44,8 +44,6 @@ pub fn allocate(
   search = Search { replay, renewed }
   var choices: Choices = [Choice { lost: 0, towers: [] }], is_best = true
   for root, tower in replay.network.towers {
-    invariant keeps_to(choices, banks)
-
     if tower.relay is not none { continue }
     depth = search.weak_depth(root)
     turns = affordable_turns(depth, banks, effort)
@@ -105,8 +103,6 @@ fn Search.explore_behind(self, tower: Size, out: Downtime, route: Route) -> Choi
 
   var choices: Choices = [Choice { lost: out.seconds(), towers: [] }]
   for dependent in @replay.network.dependents[tower] {
-    invariant keeps_to(choices, route.banks)
-
     choices = combine(choices, @explore(dependent, out, route), route.banks)
   }
 

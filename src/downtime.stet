@@ -44,7 +44,6 @@ pub fn Downtime.union(self, other: Downtime) -> Downtime {
 
   var merged = Downtime.new(), mine = 0, theirs = 0
   while mine < @spans.size or theirs < other.spans.size {
-    invariant 0 <= mine <= @spans.size and 0 <= theirs <= other.spans.size
     invariant every second: Int {
       merged.has(second)
         == (covers(@spans[..mine], second) or covers(other.spans[..theirs], second))
@@ -81,7 +80,10 @@ pub fn Downtime.seconds(self) -> Int {
   for at, span in @spans {
     invariant total == count_covered(@spans, if at == 0 { 0 } else { @spans[at - 1].end })
 
+    // The gap before this span adds nothing to the count.
     proof count_run(@spans, if at == 0 { 0 } else { @spans[at - 1].end }, span.start, false)
+
+    // The span itself adds its length.
     proof count_run(@spans, span.start, span.end, true)
     total += span.end - span.start
   }

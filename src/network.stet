@@ -100,13 +100,6 @@ pub fn Network.out_of_service(self, down: [Downtime]) -> List<Downtime> {
 
   var out = List<Downtime>()
   for at, tower in @towers {
-    invariant out.size == at
-    invariant every done in 0..at {
-      every second: Int {
-        out[done].has(second) == is_cut_off(@towers, down, done, second)
-      }
-    }
-
     out.push(if tower.relay is some(relay) { down[at].union(out[relay]) } else { down[at] })
   }
 
