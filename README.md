@@ -51,8 +51,8 @@ Zaria  B01     570 to 9,600              18  cuts have proved under half of its 
   "At stake" is what more would be lost if the bank holds only its minimum.
 
 It exits with 1 if it refuses the input, with 2 for a wrong option or a file that it can't use, and
-with 3 if output was lost. Run on 3,000 sites and two years of cuts, a command takes 2 to 12
-seconds and 1 to 3 GB.
+with 3 if output was lost. Every run goes through the whole remembered log. For 3,000 sites and
+two years of cuts, that takes up to 12 seconds and 3 GB.
 
 ## The files
 All are CSV with a header, and numbers are whole.
