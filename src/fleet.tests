@@ -104,7 +104,8 @@ test "a simulated bank's real capacity is always within its limits" (
   periods: List<Period>,
 ) {
   capacity = 100 * health * 6000
-  var site = RealSite { capacity, charge: capacity * first_charge / 100, minute: 1 }
+  var site = RealSite { capacity, charge: capacity * first_charge / 100 }
+  site.live(Period { power: :mains, minutes: 1, is_busy: false, meter: 100, charge: 50 })
   for period in periods { site.live(period) }
   limits = fleet_of("A,", "x,10000", [commission("A"), install(0, "A", "x"), site.log]).limits["x"]
 
