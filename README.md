@@ -96,4 +96,4 @@ NOTES.md has the assumptions about meters, chargers and aging.
   than 12, the plan says so.
 - The advice on used banks and on tests, and all the printed reports.
 - That repeated or reordered logs change nothing, and that the memory survives a crash, a power
-  loss and two runs at once.
+  loss and two runs at once. A damaged one is refused.

@@ -130,6 +130,18 @@ test "a memory that can't be read is never replaced" with scenarios {
   })
 }
 
+test "a change to any byte of the memory is noticed" with scenarios {
+  with_tool(() => {
+    saved = read_file_bytes("batteries.memory") else panic("the setup saved it")
+    for at in 0..saved.size {
+      var damaged = copy saved
+      damaged[at] ^= 4
+      write_file("batteries.memory", damaged)
+      expect run_command("banks") == refused("the memory file is damaged, or isn't this program's")
+    }
+  })
+}
+
 table Concurrent | arguments: Str {
   cut            | "learn cut"
   shutdown       | "learn shutdown"

@@ -1,5 +1,6 @@
 // The file that's kept between runs, and how a run adds to it.
 import bytes
+import crc
 import io
 import ./events { Log }
 import ./fleet { Fleet, Rating, Records }
@@ -24,15 +25,23 @@ pub fn learn(path: Path, news: News) -> Update {
   io.update(path, saved => {
     var records = if saved is some(contents) { decode(contents) } else { Records {} }
     update = apply(edit records, news)
-    bytes.encode(records)
+    encode(records)
   })
 
   update else panic("a file that was saved has been updated")
 }
 
+// The file begins with a checksum, since a damaged time or load would otherwise read as a real one.
+fn encode(records: Records) -> List<u8> {
+  body = bytes.encode(records)
+  concat([crc.crc32(0, body).be_bytes(), body])
+}
+
 fn decode(contents: [u8]) -> Records {
-  bytes.try_decode<Records>(contents)
-    else fail Refusal { reason: "the memory file is damaged, or isn't this program's" }
+  damaged = Refusal { reason: "the memory file is damaged, or isn't this program's" }
+  checksum = contents.be32(0) else fail damaged
+  if checksum != crc.crc32(0, contents[4..]) { fail damaged }
+  bytes.try_decode<Records>(contents[4..]) else fail damaged
 }
 
 fn apply(edit records: Records, news: News) -> Update {
