@@ -10,13 +10,17 @@ SPEC.md is a brief, so these were decided without the owner.
   truth, and a bank to store between half and all of what its charger offers. If a charger does
   worse than the log says, a sound bank will look weak.
 - **How long does a proved minimum last?** Batteries age, so it counts for 180 days. A maximum
-  doesn't lapse.
+  doesn't lapse. Nothing is taken off for fading within those days, so the plan can move a used bank
+  that no longer holds its minimum (rule 3). If banks fade fast, the period should be shorter.
 - **What do the logs look like?** No vendor's format was given, so the program reads its own CSV.
 
 ## Rules that must always hold
 1. A cut that my batteries survived proves only a minimum. It never lowers their maximum.
 2. A shutdown after a partial recharge is never read as full capacity.
-3. While the log is right, a bank's real capacity is between the limits that I'm shown.
+3. While the log is right, a bank never holds more than the maximum that I'm shown. It held at least
+   the minimum 180 days ago, or at its last test if that's later. So a bank that hasn't faded since
+   then is between its limits, and one that has may now hold less than its minimum, by as much as it
+   has lost. This takes it that no bank gains capacity, or holds more than its rating.
 4. Each bank is at one site at a time, in the log and in the plan.
 5. A tower's lost minutes count once, even when several of its relays fail together.
 6. The plan uses no more new banks than I have, and puts them where they save the most. It counts a

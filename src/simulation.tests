@@ -1,0 +1,270 @@
+// Simulates a small region whose banks fade, move and are tested, and compares the limits that are
+// learned from its log with what the banks really hold.
+import random { Rng }
+import ./capacity { Limits }
+import ./fleet { Fleet }
+import ./helpers { commission, cut, fleet_of, hour, install, row }
+
+const day = 24 * hour
+const rated = 10_000 * 3600
+
+// Time moves in ticks, and every amount of energy is a multiple of 60 kJ. So a bank always runs out
+// on a whole second, and the limits can be checked with no allowance for rounding.
+const tick = 20 * 60
+const energy_step = 180_000
+
+data Reading { time: Int, joules: Int }
+
+type RealBank {
+  name: Text,
+  capacities: List<Reading>,  // Each holds from just after its time.
+  charge: Int,
+  tested_at: Int = -1,
+  // What the log should show: the cuts that it survived since its last test or shutdown, and the
+  // test and the shutdowns from full that measured it.
+  survived: List<Reading> = [],
+  measured: List<Reading> = [],
+  offered_since_cut: Int = 0,
+  metered_since_full: Int? = none,
+}
+
+fn RealBank.capacity(self) -> Int { @capacities[@capacities.size - 1].joules }
+
+fn RealBank.capacity_at(self, time: Int) -> Int {
+  @capacities.last_where(reading => reading.time < time)?.joules else @capacities[0].joules
+}
+
+// The capacity that goes may or may not take its charge with it.
+fn RealBank.fade(edit self, edit rng: Rng, now: Int) {
+  lost = energy_step * rng.below(@capacity() / energy_step / 3 + 1)
+  @capacities.push(Reading { time: now, joules: @capacity() - lost })
+  @charge = if rng.chance(0.5) { min(@charge, @capacity()) } else { max(@charge - lost, 0) }
+}
+
+// A bank that's moved or tested may be left with any charge.
+fn RealBank.handle(edit self, edit rng: Rng) {
+  @charge = energy_step * rng.below(@capacity() / energy_step + 1)
+  @offered_since_cut = 0
+  @metered_since_full = none
+}
+
+type RealSwitch { name: Text, is_on: Bool }
+
+type RealSite {
+  name: Text,
+  bank: Size? = none,
+  mains: RealSwitch = RealSwitch { name: "mains", is_on: true },
+  generator: RealSwitch = RealSwitch { name: "generator", is_on: false },
+  load: Int = 1000,
+  charger: Int = 2000,
+  down_since: Int? = none,
+  last_row: Int = 0,
+  log: Text,
+}
+
+fn RealSite.note(edit self, time: Int, cells: Str) {
+  @log += row(time, "{@name},{cells}")
+  @last_row = time
+}
+
+fn RealSite.has_power(self) -> Bool { @mains.is_on or @generator.is_on }
+
+fn RealSwitch.flip(edit self) -> Text {
+  @is_on = not @is_on
+  "{@name}_{if @is_on { "on" } else { "off" }}"
+}
+
+fn RealSite.change(edit self, edit rng: Rng, now: Int) {
+  if rng.chance(0.3) {
+    if @down_since is none {
+      @load = 1000 * (1 + rng.below(2))
+      @note(now, "load,{@load}")
+    } else if @down_since != now {
+      @note(now, "load,40")  // The meter goes on reading while the site is off.
+    }
+  }
+
+  if rng.chance(0.1) {
+    @charger = 1000 * (1 + rng.below(4))
+    @note(now, "charger,{@charger}")
+  }
+
+  if rng.chance(0.5) {
+    @note(now, @mains.flip())
+  } else if rng.chance(0.1) {
+    for _ in 0..2 { @note(now, @mains.flip()) }
+  }
+
+  if rng.chance(if @generator.is_on { 0.6 } else if @mains.is_on { 0.02 } else { 0.2 }) {
+    @note(now, @generator.flip())
+  }
+
+  if @has_power() { @down_since = none }
+}
+
+fn RealSite.shut_down(edit self, time: Int) {
+  @note(time, "shutdown")
+  @down_since = time
+}
+
+fn RealSite.recharge(self, edit bank: RealBank, percent: Int, seconds: Int) {
+  bank.charge = min(bank.charge + @charger * seconds * percent / 100, bank.capacity())
+  if bank.tested_at < @last_row { bank.offered_since_cut += @charger * seconds }
+  bank.metered_since_full = if bank.offered_since_cut >= 2 * rated { 0 } else { none }
+}
+
+fn RealSite.discharge(edit self, edit bank: RealBank, percent: Int, now: Int, seconds: Int) {
+  per_tick = @load * tick * percent / 100
+  is_enough = bank.charge >= per_tick * seconds / tick
+  lasted = if is_enough {
+    seconds
+  } else {
+    bank.charge / per_tick * tick + min(bank.charge % per_tick / @load, tick)
+  }
+
+  bank.charge = max(bank.charge - per_tick * seconds / tick, 0)
+  bank.offered_since_cut = 0
+  bank.metered_since_full = bank.metered_since_full.map(joules => joules + @load * lasted)
+  if is_enough {
+    if bank.tested_at < @last_row == now {
+      bank.survived.push(Reading { time: now, joules: @load * seconds })
+    }
+
+    return
+  }
+
+  @shut_down(now + lasted)
+  bank.survived.clear()
+  if bank.metered_since_full is some(joules) {
+    bank.measured.push(Reading { time: now + lasted, joules })
+  }
+}
+
+type Region { rng: Rng, sites: List<RealSite>, banks: List<RealBank>, now: Int = 0, log: Text = "" }
+
+fn Region.new(seed: Int) -> Region {
+  var rng = random.new(seed)
+  sites = ["A", "B"].map(name => RealSite { name, log: commission(name) })
+  banks = ["x", "y", "z"].map(name => {
+    joules = energy_step * rng.below(rated / energy_step + 1)
+    RealBank { name, capacities: [Reading { time: 0, joules }], charge: 0 }
+  })
+
+  var region = Region { rng, sites, banks }
+  for at in 0..sites.size { region.fit(at, at) }
+  region
+}
+
+fn Region.take_out(edit self, site: Size) {
+  bank = @sites[site].bank.take() else return
+  @banks[bank].measured.retain(reading => reading.time != @now)
+}
+
+fn Region.fit(edit self, site: Size, bank: Size) {
+  for at in 0..@sites.size {
+    if @sites[at].bank == bank {
+      @log += row(@now, "{@sites[at].name},remove,,{@banks[bank].name}")
+      @take_out(at)
+    }
+  }
+
+  @take_out(site)
+  @log += row(@now, "{@sites[site].name},install,,{@banks[bank].name}")
+  @sites[site].bank = bank
+  @banks[bank].handle(edit @rng)
+}
+
+fn Region.test_bank(edit self, at: Size) {
+  edit bank = @banks[at]
+  held = bank.capacity() / 3600
+  wh = [(held * 100).ceil_div(105), held, held * 100 / 95][@rng.below(3)]
+  @log += row(@now, ",test,{wh},{bank.name}")
+  bank.handle(edit @rng)
+  bank.tested_at = @now
+  bank.survived.clear()
+  bank.measured = [Reading { time: -1, joules: wh * 3600 }]
+}
+
+fn Region.wait(edit self, seconds: Int) {
+  for edit site in @sites {
+    if site.bank is some(at) {
+      if site.has_power() {
+        site.recharge(edit @banks[at], 50 + 25 * @rng.below(3), seconds)
+      } else if site.down_since is none {
+        site.discharge(edit @banks[at], 95 + 5 * @rng.below(3), @now, seconds)
+      }
+    } else if not site.has_power() and site.down_since is none {
+      site.shut_down(@now)
+    }
+  }
+
+  @now += seconds
+}
+
+type Steps = Int where 0 <= it <= 120
+
+fn Region.live(edit self, steps: Steps, can_fade: Bool) {
+  @wait(tick)
+  for _ in 0..steps {
+    for edit site in @sites { site.change(edit @rng, @now) }
+    if @rng.chance(0.08) { @fit(@rng.below(@sites.size), @rng.below(@banks.size)) }
+    if @rng.chance(0.04) { @test_bank(@rng.below(@banks.size)) }
+    if can_fade and @rng.chance(0.15) { @banks[@rng.below(@banks.size)].fade(edit @rng, @now) }
+    @wait(if @rng.chance(0.08) { day * (1 + @rng.below(90)) } else { tick * (1 + @rng.below(30)) })
+  }
+
+  for edit site in @sites { site.note(@now, "charger,{site.charger}") }
+}
+
+fn Region.learned(self) -> Fleet {
+  fleet_of("A, B,", "x,10000 y,10000 z,10000", @sites.map(site => site.log) + [@log])
+}
+
+// Rule 3 in NOTES.md.
+fn RealBank.expect_within(self, limits: Limits, now: Int) {
+  then = @capacity_at(max(now - 180 * day, @tested_at))
+  expect @capacity() <= limits.at_most
+  expect limits.at_least <= then
+  expect limits.doubt is none or (limits.doubt is :fell_short and @capacity() < then)
+}
+
+// Limits of 0 and the rating would always hold the truth, and be of no use.
+fn RealBank.expect_learned(self, limits: Limits, now: Int) {
+  for reading in @survived {
+    if reading.time >= now - 180 * day { expect limits.at_least * 100 >= reading.joules * 95 }
+  }
+
+  for reading in @measured { expect limits.at_most * 100 <= reading.joules * 105 }
+}
+
+test "banks that move, fade and are tested keep within limits that their cuts have narrowed" (
+  seed: Int,
+  steps: Steps,
+  can_fade: Bool,
+) {
+  var region = Region.new(seed)
+  region.live(steps, can_fade)
+  fleet = region.learned()
+  expect fleet.timelines.all((_, site) => site.gaps.is_empty())
+  for bank in region.banks {
+    bank.expect_within(fleet.limits[bank.name], region.now)
+    bank.expect_learned(fleet.limits[bank.name], region.now)
+  }
+}
+
+// x holds 8 kWh on the first day, when a long cut proves it, and has faded to 4 kWh by this day.
+fn faded_limits(days: Int, rows: Str = "") -> (Int, Int) {
+  limits = fleet_of("A,", "x,10000", [
+    commission("A") + install(0, "A", "x") + cut("A", 12, 20),
+    cut("A", days * 24, days * 24 + 1) + rows,
+  ]).limits["x"]
+
+  (limits.at_least / 3600, limits.at_most / 3600)
+}
+
+test "a bank that has faded keeps its old minimum until that lapses, or it's measured" {
+  expect faded_limits(170) == (7600, 10_000)
+  expect faded_limits(181) == (950, 10_000)
+  expect faded_limits(170, row(171 * day, ",test,4000,x")) == (3800, 4200)
+  expect faded_limits(170, cut("A", 171 * 24, 172 * 24, shutdown: 171 * 24 + 4)) == (3800, 4200)
+}
