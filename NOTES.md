@@ -33,7 +33,13 @@ SPEC.md is a brief, so these were decided without the owner.
 - Rows with the same time happen in this order: readings, power going off, a shutdown, power coming
   on. A bank is removed, then installed, then tested.
 - A row that can't follow the ones before it, such as a second `mains_off`, means that one was lost.
-  The time in question proves nothing, and isn't replayed.
+  The time in question proves nothing, and isn't replayed. For a lost `generator_on`, it goes back
+  to the site's last generator row or shutdown, since a generator can run on from cut to cut.
+- If the load changed in the time in question, it's unknown until the next reading.
+- A lost row goes unnoticed until the next one for that source of power, and two in a row for good.
+  So a lost `mains_on` can make a minimum too high until the next cut.
+- A site that shut down proves nothing more until power comes on, even if it goes off again first.
+- Power going off and on in one instant doesn't bring up a site that's down, or show that it was on.
 - Nothing is learned before a site's first mains row, or without its load and charger readings.
 - A cut that's still going on counts only as far as the site's last row.
 - A shutdown that's missing from the log can't be noticed, unless the bank outlasts its maximum.

@@ -49,6 +49,28 @@ test "a minimum lapses after 180 days, and a later cut can prove another" {
   expect limits_after([weak, cut("A", 5000, 5001)]) == (950, 3150)
 }
 
+test "a generator whose start was lost may have run through earlier cuts, back to a shutdown" {
+  // It started as the mains went off at hour 20, and ran on while the grid came and went.
+  rows = cut("A", 20, 29) + cut("A", 30, 33) + row(32 * hour, "A,generator_off")
+  expect limits_after([rows]) == (950, 10_000)
+  expect limits_after([cut("A", 12, 15, shutdown: 14), rows]) == (1900, 2100)
+}
+
+test "a load that changed while the site only seemed to be down isn't taken to be the old one" {
+  // The mains came back at hour 22, and the load fell.
+  rows = row(20 * hour, "A,mains_off")
+    + row(21 * hour, "A,shutdown")
+    + row(30 * hour, "A,load,100")
+    + cut("A", 40, 49)
+  expect limits_after([rows]) == (0, 10_000)
+  expect limits_after([rows, row(50 * hour, "A,load,100"), cut("A", 60, 69)]) == (855, 10_000)
+}
+
+test "a second mains_off doesn't credit a flat bank with the rest of the cut" {
+  rows = cut("A", 20, 31, shutdown: 21) + row(22 * hour, "A,mains_off")
+  expect limits_after([rows]) == (0, 10_000)
+}
+
 test "a bank at a site has to be listed, and so has the site" {
   still_there = Refusal { reason: "x is still at A, so both have to be listed" }
   expect fleet_of("A,", "", [install(0, "A", "x")]) fails still_there

@@ -48,7 +48,7 @@ fn RealBank.handle(edit self, edit rng: Rng) {
   @metered_since_full = none
 }
 
-type RealSwitch { name: Text, is_on: Bool }
+type RealSwitch { name: Text, is_on: Bool, was_lost: Bool = false }
 
 type RealSite {
   name: Text,
@@ -59,6 +59,7 @@ type RealSite {
   charger: Int = 2000,
   down_since: Int? = none,
   last_row: Int = 0,
+  loss: F64 = 0.0,  // The chance that a mains or a generator row is lost.
   log: Text,
 }
 
@@ -69,9 +70,29 @@ fn RealSite.note(edit self, time: Int, cells: Str) {
 
 fn RealSite.has_power(self) -> Bool { @mains.is_on or @generator.is_on }
 
-fn RealSwitch.flip(edit self) -> Text {
+// Returns the event, unless its row is lost. Two in a row are never lost, since that leaves a log
+// that another history would have written too.
+fn RealSwitch.flip(edit self, is_lost: Bool) -> Text? {
   @is_on = not @is_on
-  "{@name}_{if @is_on { "on" } else { "off" }}"
+  @was_lost = is_lost and not @was_lost
+  if @was_lost { none } else { "{@name}_{if @is_on { "on" } else { "off" }}" }
+}
+
+fn RealSite.flip_mains(edit self, edit rng: Rng, now: Int) {
+  if @mains.flip(rng.chance(@loss)) is some(event) { @note(now, event) }
+}
+
+fn RealSite.flip_generator(edit self, edit rng: Rng, now: Int) {
+  if @generator.flip(rng.chance(@loss)) is some(event) { @note(now, event) }
+}
+
+// The rows of one instant have no order, so a flicker can't show that an earlier row was lost.
+fn RealSite.flicker(edit self, edit rng: Rng, now: Int) {
+  if @mains.was_lost {
+    for event in ["mains_off", "mains_on"] { @note(now, event) }
+  } else {
+    for _ in 0..2 { @flip_mains(edit rng, now) }
+  }
 }
 
 fn RealSite.change(edit self, edit rng: Rng, now: Int) {
@@ -90,13 +111,13 @@ fn RealSite.change(edit self, edit rng: Rng, now: Int) {
   }
 
   if rng.chance(0.5) {
-    @note(now, @mains.flip())
+    @flip_mains(edit rng, now)
   } else if rng.chance(0.1) {
-    for _ in 0..2 { @note(now, @mains.flip()) }
+    @flicker(edit rng, now)
   }
 
   if rng.chance(if @generator.is_on { 0.6 } else if @mains.is_on { 0.02 } else { 0.2 }) {
-    @note(now, @generator.flip())
+    @flip_generator(edit rng, now)
   }
 
   if @has_power() { @down_since = none }
@@ -250,6 +271,24 @@ test "banks that move, fade and are tested keep within limits that their cuts ha
     bank.expect_within(fleet.limits[bank.name], region.now)
     bank.expect_learned(fleet.limits[bank.name], region.now)
   }
+}
+
+test "a lost mains or generator row misleads no limit, once the next one has come" (
+  seed: Int,
+  steps: Steps,
+  can_fade: Bool,
+) {
+  var region = Region.new(seed)
+  for edit site in region.sites { site.loss = 0.1 }
+  region.live(steps, can_fade)
+  for edit site in region.sites {
+    site.loss = 0.0
+    site.flip_mains(edit region.rng, region.now)
+    site.flip_generator(edit region.rng, region.now)
+  }
+
+  fleet = region.learned()
+  for bank in region.banks { bank.expect_within(fleet.limits[bank.name], region.now) }
 }
 
 // x holds 8 kWh on the first day, when a long cut proves it, and has faded to 4 kWh by this day.

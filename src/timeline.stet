@@ -50,19 +50,30 @@ pub fn Timeline.between(self, from: Seconds, to: Seconds) -> List<Stretch> {
   )
 }
 
-data Source { is_on: Bool?, since: Seconds = 0 }
+data Source { is_on: Bool?, since: Seconds }
+
+// What happened to a source in one instant.
+type Switch = unchanged | went_off | came_on | dipped
 
 type Builder {
   timeline: Timeline = Timeline {},
-  mains: Source = Source { is_on: none },
-  generator: Source = Source { is_on: false },
-  last_cut: Seconds = 0,
+  mains: Source,
+  generator: Source,
   is_down: Bool = false,
+  may_be_up: Bool = false,  // It has lost power again since it shut down, so it had some between.
+  last_shutdown: Seconds = 0,
+  last_load_change: Seconds = 0,
 }
 
-// The entries have to be in the log's order.
+// The entries have to be in order of time.
 pub fn build(entries: [SiteEntry]) -> Timeline {
-  var builder = Builder {}, previous: Seconds? = none
+  first = entries.first() else return Timeline {}
+  var builder = Builder {
+    mains: Source { is_on: none, since: first.time },
+    generator: Source { is_on: false, since: first.time },
+  }
+
+  var previous: Seconds? = none
   for instant in entries.chunks_by(entry => entry.time) {
     now = instant[0].time
     if previous is some(start) {
@@ -70,23 +81,25 @@ pub fn build(entries: [SiteEntry]) -> Timeline {
     }
 
     previous = now
-    mains_flickered = builder.mains.flickered(instant, :mains_on, :mains_off)
-    generator_flickered = builder.generator.flickered(instant, :generator_on, :generator_off)
-    for entry in instant {
-      if mains_flickered and entry.event is :mains_on | :mains_off { continue }
-      if generator_flickered and entry.event is :generator_on | :generator_off { continue }
-      builder.apply(now, entry.event)
-    }
+    builder.apply(now, instant)
   }
 
   take builder.timeline
 }
 
-// Whether a source that was off came on and went off again in one instant, which changes nothing.
-fn Source.flickered(self, instant: [SiteEntry], on: SiteEvent, off: SiteEvent) -> Bool {
-  @is_on == false
-    and instant.any(entry => entry.event == on)
-    and instant.any(entry => entry.event == off)
+fn has(instant: [SiteEntry], event: SiteEvent) -> Bool {
+  instant.any(entry => entry.event == event)
+}
+
+// A source that was off may come on and go off again in one instant, which changes nothing. If the
+// site is down then it was off, whatever the log says.
+fn Builder.switch(self, source: Source, has_on: Bool, has_off: Bool) -> Switch {
+  match (has_on, has_off) {
+    (true, true) => if source.is_on == false or @is_down { :unchanged } else { :dipped }
+    (true, false) => :came_on
+    (false, true) => :went_off
+    (false, false) => :unchanged
+  }
 }
 
 fn Builder.has_power(self) -> Bool { @mains.is_on == true or @generator.is_on == true }
@@ -102,17 +115,32 @@ fn Builder.supply(self) -> Supply {
   if @is_down { :down(load) } else { :battery(load) }
 }
 
-fn Builder.apply(edit self, now: Seconds, event: SiteEvent) {
-  match event {
-    // What a meter reads while the site is off isn't the site's load.
-    :load(watts) => if watts > 0 and not @is_down { @timeline.load = watts }
-    :charger(watts) => @timeline.charger = watts
-    :mains_off => @switch_mains(now, false)
-    :mains_on => @switch_mains(now, true)
-    :generator_off => @switch_generator(now, false)
-    :generator_on => @switch_generator(now, true)
-    :shutdown => @shut_down(now)
+// Takes the rows of one instant, in the order in which they could have happened.
+fn Builder.apply(edit self, now: Seconds, instant: [SiteEntry]) {
+  for entry in instant {
+    if entry.event is :load(watts) { @read_load(now, watts) }
+    if entry.event is :charger(watts) { @timeline.charger = watts }
   }
+
+  mains = @switch(@mains, has(instant, :mains_on), has(instant, :mains_off))
+  generator = @switch(@generator, has(instant, :generator_on), has(instant, :generator_off))
+  (mains_since, generator_since) = (@mains.since, @generator.since)
+  if mains is :went_off | :dipped { @switch_mains(now, false) }
+  if generator is :went_off | :dipped { @switch_generator(now, false) }
+  if has(instant, :shutdown) { @shut_down(now) }
+  if mains is :came_on | :dipped { @switch_mains(now, true) }
+  if generator is :came_on | :dipped { @switch_generator(now, true) }
+
+  // A source that was off would have left the same two rows, so a dip doesn't show that it was on.
+  if mains is :dipped { @mains.since = mains_since }
+  if generator is :dipped { @generator.since = generator_since }
+}
+
+// What a meter reads while the site is off isn't the site's load.
+fn Builder.read_load(edit self, now: Seconds, watts: Watts) {
+  if watts == 0 or @timeline.load == watts { return }
+  @last_load_change = now
+  if not @is_down { @timeline.load = watts } else if @may_be_up { @timeline.load = none }
 }
 
 fn Builder.switch_mains(edit self, now: Seconds, is_on: Bool) {
@@ -121,8 +149,7 @@ fn Builder.switch_mains(edit self, now: Seconds, is_on: Bool) {
   }
 
   @mains = Source { is_on, since: now }
-  @is_down = false
-  if not is_on { @last_cut = now }
+  @follow_power(is_on)
 }
 
 fn Builder.switch_generator(edit self, now: Seconds, is_on: Bool) {
@@ -130,13 +157,19 @@ fn Builder.switch_generator(edit self, now: Seconds, is_on: Bool) {
     if is_on {
       @note_gap(@generator.since, now, :no_generator_off)
     } else {
-      // A generator starts because of a cut, so earlier cuts are still good evidence.
-      @note_gap(max(@generator.since, @last_cut), now, :no_generator_on)
+      // A generator can run on from one cut to the next, but it wasn't running at a shutdown.
+      @note_gap(max(@generator.since, @last_shutdown), now, :no_generator_on)
     }
   }
 
   @generator = Source { is_on, since: now }
-  @is_down = false
+  @follow_power(is_on)
+}
+
+// Only power coming on shows that a site is up again. An alarm may just have been raised twice.
+fn Builder.follow_power(edit self, is_on: Bool) {
+  if is_on { @is_down = false }
+  @may_be_up = @is_down
 }
 
 fn Builder.shut_down(edit self, now: Seconds) {
@@ -150,6 +183,7 @@ fn Builder.shut_down(edit self, now: Seconds) {
   }
 
   @is_down = true
+  @last_shutdown = now
 }
 
 fn Source.on_since(self) -> Seconds? {
@@ -158,6 +192,9 @@ fn Source.on_since(self) -> Seconds? {
 
 fn Builder.note_gap(edit self, since: Seconds, now: Seconds, fault: Fault) {
   @timeline.gaps.push(Gap { time: now, fault })
-  first = @timeline.stretches.partition_point(stretch => stretch.start < since)
+  first = @timeline.stretches.partition_point(stretch => stretch.end <= since)
   for edit stretch in @timeline.stretches[first..] { stretch.supply = :unknown }
+
+  // There's no telling whether the site was up or down when its meter read that.
+  if @last_load_change > since { @timeline.load = none }
 }

@@ -47,11 +47,37 @@ test "a lost mains_off isn't read as a long recharge" {
   expect supplies([(8, :mains_on), (9, :mains_off)]) == "0-8 unknown, 8-9 charging(9)"
 }
 
+test "a row may have been lost before a flicker" {
+  expect supplies([(4, :mains_off), (4, :shutdown), (4, :mains_on), (8, :mains_on)])
+    == "0-4 unknown, 4-4 unknown, 4-8 unknown"
+}
+
 test "a lost generator row spoils only the time that it could have changed" {
   expect supplies([(1, :mains_off), (2, :mains_on), (3, :mains_off), (9, :generator_off)])
-    == "0-1 charging(9), 1-2 battery(7), 2-3 charging(9), 3-9 unknown"
+    == "0-1 unknown, 1-2 unknown, 2-3 unknown, 3-9 unknown"
+  expect supplies([(1, :mains_off), (2, :shutdown), (9, :generator_off)])
+    == "0-1 charging(9), 1-2 battery(7), 2-2 ran_out, 2-9 unknown"
+  expect supplies([(1, :generator_on), (2, :generator_off), (3, :mains_off), (9, :generator_off)])
+    == "0-1 charging(9), 1-2 charging(9), 2-3 unknown, 3-9 unknown"
   expect supplies([(1, :mains_off), (2, :generator_on), (9, :generator_on)])
     == "0-1 charging(9), 1-2 battery(7), 2-9 unknown"
+}
+
+test "a site that may be up or down has no known load once its meter reads another" {
+  twice: List<(Seconds, SiteEvent)> = [(1, :mains_off), (2, :shutdown), (3, :mains_off)]
+  expect supplies(twice + [(4, :load(7)), (5, :mains_on)]).ends_with("3-4 down(7), 4-5 down(7)")
+  expect site(twice + [(4, :load(1))]).load is none
+  expect site([(1, :mains_off), (2, :shutdown), (3, :mains_on), (4, :load(1)), (5, :mains_on)]).load
+    is none
+  expect site([(1, :shutdown), (2, :mains_off), (2, :mains_on), (3, :load(1))]).load == 7
+}
+
+test "a gap leaves the load alone unless it changed in the time in question" {
+  expect site([(1, :load(8)), (1, :mains_off), (2, :load(8)), (3, :mains_off)]).load == 8
+  expect build([
+    SiteEntry { time: 5, event: :load(7) },
+    SiteEntry { time: 6, event: :generator_off },
+  ]).load == 7
 }
 
 test "a shutdown with the power on says nothing about the bank" {
