@@ -6,9 +6,9 @@ SPEC.md is a brief, so these were decided without the owner.
 - **Does a tower have a backup route?** Here it has one uplink: its own, or one relay. A ring of
   microwave links has to be entered as the routes in normal use, which overstates what it loses.
 - **Do some towers matter more?** Here a lost minute is worth the same at every tower.
-- **How good are the meters and chargers?** A load or a test result is taken to be within 5% of the
-  truth, and a bank to store between half and all of what its charger offers. If a charger does
-  worse than the log says, a sound bank will look weak.
+- **How good are the meters and chargers?** A real load or capacity is taken to be 95% to 105% of
+  its reading, and a bank to store between half and all of what its charger offers. If a charger
+  does worse than the log says, a sound bank will look weak.
 - **How long does a proved minimum last?** Batteries age, so it counts for 180 days. A maximum
   doesn't lapse. Nothing is taken off for fading within those days, so the plan can move a used bank
   that no longer holds its minimum (rule 3). If banks fade fast, the period should be shorter.

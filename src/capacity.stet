@@ -38,7 +38,27 @@ spec fn Limits.allows(self, capacity: Int, missing: Int) -> Bool {
     and missing <= capacity
 }
 
+// A real bank at one moment.
+pub spec data State { capacity: Int, charge: Int }
+
+pub spec fn State.missing(self) -> Int { @capacity - @charge }
+
+// Whether the limits are true of a bank that may have faded. The maximum is about the bank as it is
+// now, and the minimum about the capacity that it once had.
+pub spec fn Limits.are_true_of(self, bank: State, once: Int) -> Bool {
+  0 <= bank.charge <= bank.capacity <= min(once, @at_most)
+    and @at_least <= once
+    and bank.missing() <= @most_missing
+    and bank.charge + @least_missing <= min(once, @at_most)
+    and (@doubt is none or (@doubt is :fell_short and bank.capacity < once))
+}
+
 pub fn Limits.new(rated: Joules) -> Limits {
+  claim result.rated == rated
+  claim every bank: State {
+    if 0 <= bank.charge <= bank.capacity <= rated { result.are_true_of(bank, bank.capacity) }
+  }
+
   claim every capacity: Int, missing: Int {
     if 0 <= missing <= capacity <= rated { result.allows(capacity, missing) }
   }
@@ -66,6 +86,21 @@ spec fn could_happen(evidence: Evidence, capacity: Int, before: Int, after: Int)
   }
 }
 
+// The same, for a bank that may be fading meanwhile. The capacity that goes may take its charge
+// with it. A test may have been made at any time up to `after`.
+pub spec fn could_happen_while_fading(evidence: Evidence, before: State, after: State) -> Bool {
+  0 <= after.charge <= after.capacity <= before.capacity and match evidence {
+    :survived(drawn) => after.charge <= before.charge - drawn.least
+      and after.missing() <= before.missing() + drawn.most
+    :shut_down => before.charge == 0 and after.charge == 0
+    :recharged(stored) => after.charge <= before.charge + stored.most
+      and after.missing() <= max(before.missing() - stored.least, 0)
+    :unwatched => true
+    :tested(measured) => after.capacity <= measured.most
+    :aged => after == before
+  }
+}
+
 pub fn Limits.learn(edit self, evidence: Evidence) {
   // True evidence never rules out the truth, and never casts doubt on a bank.
   claim every capacity: Int, before: Int, after: Int {
@@ -82,6 +117,27 @@ pub fn Limits.learn(edit self, evidence: Evidence) {
       capacity <= @at_most and after <= @most_missing
     }
   }
+
+  // Of a bank that fades, the minimum stays something that it once held. After a test it's no more
+  // than was measured, and after it lapses, no more than the bank holds then.
+  claim every before: State, after: State, once: Int {
+    if (old self).are_true_of(before, once) and could_happen_while_fading(evidence, before, after) {
+      match evidence {
+        :tested(measured) => @are_true_of(after, max(measured.least, after.capacity))
+        :aged => @are_true_of(after, after.capacity)
+        else => @are_true_of(after, once)
+      }
+    }
+  }
+
+  // A survived cut raises the minimum to what it drew, on top of what was known to be missing.
+  claim if evidence is :survived(drawn) {
+    @at_least == max(old @at_least, min(old @least_missing + drawn.least, @rated))
+  }
+
+  // Nothing else raises it but a test, and only a test, a shutdown or age takes it away.
+  claim if evidence is not (:survived(_) | :tested(_)) { @at_least <= old @at_least }
+  claim if evidence is :recharged(_) | :unwatched { @at_least == old @at_least }
 
   // Only a shutdown or a test can lower the maximum.
   claim if evidence is not (:shut_down | :tested(_)) { @at_most >= old @at_most }

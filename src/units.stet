@@ -17,16 +17,28 @@ pub fn joules(energy: WattHours) -> Joules { energy * 3600 }
 
 // What a bank really supplied, if a meter read this load for this long.
 pub fn drawn(load: Watts, duration: Seconds) -> Energy {
+  // The range is 5% either side of the reading, rounded outward to a whole joule.
+  claim 100 * result.least <= 95 * load * duration < 100 * (result.least + 1)
+  claim 100 * (result.most - 1) < 105 * load * duration <= 100 * result.most
+
   reading = load * duration
   error = (reading * meter_error_percent).ceil_div(100)
   Energy { least: reading - error, most: reading + error }
 }
 
 // What a bank really holds, if a test read this capacity.
-pub fn measured(capacity: WattHours) -> Energy { drawn(capacity, 3600) }
+pub fn measured(capacity: WattHours) -> Energy {
+  claim 100 * result.least == 95 * 3600 * capacity and 100 * result.most == 105 * 3600 * capacity
+
+  drawn(capacity, 3600)
+}
 
 // What a bank stores if it has room. It takes less than it's offered, most of all as it nears full.
 pub fn stored(charger: Watts, duration: Seconds) -> Energy {
+  // The range is from half of what was offered, rounded down, to all of it.
+  claim 2 * result.least <= charger * duration < 2 * (result.least + 1)
+  claim result.most == charger * duration
+
   offered = charger * duration
   Energy { least: offered / 2, most: offered }
 }
