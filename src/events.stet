@@ -23,6 +23,16 @@ pub type Log {
   pub readonly sites: Map<Name, List<SiteEntry>> = Map(),
   pub readonly banks: List<BankEntry> = [],
 }
+  claim every _, entries in @sites { site_entries_are_in_order(entries) }
+  claim bank_entries_are_in_order(@banks)
+
+pub spec fn site_entries_are_in_order(entries: [SiteEntry]) -> Bool {
+  every at in 1..entries.size { entries[at - 1].time <= entries[at].time }
+}
+
+pub spec fn bank_entries_are_in_order(entries: [BankEntry]) -> Bool {
+  every at in 1..entries.size { entries[at - 1].time <= entries[at].time }
+}
 
 pub Log is Bytes
 
@@ -71,9 +81,14 @@ pub fn Log.site_names(self) -> Set<Name> {
 pub fn Log.bank_names(self) -> Set<Name> { Set.of(@banks.map(entry => entry.bank)) }
 
 pub fn Log.add(edit self, other: Log) {
-  for site, entries in other.sites { @sites.get_or_insert(site, []).extend(entries) }
+  for site, entries in other.sites {
+    edit kept = @sites.get_or_insert(site, [])
+    kept.extend(entries)
+    order_site_entries(edit kept)
+  }
+
   @banks.extend(other.banks)
-  @put_in_order()
+  order_bank_entries(edit @banks)
 }
 
 // Takes out the other log's entries. Those that aren't here are ignored.
@@ -87,14 +102,18 @@ pub fn Log.forget(edit self, other: Log) {
   @banks.retain(entry => not other.banks.has(entry))
 }
 
-fn Log.put_in_order(edit self) {
-  for _, edit entries in @sites {
-    entries.sort_by(entry => entry.sort_key())
-    entries.dedup()
-  }
+fn order_site_entries(edit entries: List<SiteEntry>) {
+  claim site_entries_are_in_order(entries)
 
-  @banks.sort_by(entry => entry.sort_key())
-  @banks.dedup()
+  entries.sort_by(entry => entry.sort_key())
+  entries.dedup()
+}
+
+fn order_bank_entries(edit entries: List<BankEntry>) {
+  claim bank_entries_are_in_order(entries)
+
+  entries.sort_by(entry => entry.sort_key())
+  entries.dedup()
 }
 
 // Refuses two different readings of one thing at one time, since there's no telling which is right.
@@ -120,22 +139,26 @@ pub fn Log.check_readings(self) {
 data Row { time: Text, site: Name?, event: Text, value: Watts?, bank: Name? }
 Row is csv.Csv
 
+// A file's entries, in the order in which they were read.
+data Rows { sites: Map<Name, List<SiteEntry>> = Map(), banks: List<BankEntry> = [] }
+
 // Reads a CSV file of events. A time after `latest` is refused, since one mistyped year would make
 // every real cut look old.
 pub fn parse(text: Str, latest: Int) -> Log {
-  var log = Log {}
+  var rows = Rows {}
   input.each_row<Row>(text, ["value", "bank"], row => {
     time = input.parse_time(row.time)
       else fail Refusal { reason: "expected a time such as 2026-12-01 14:05, not \"{row.time}\"" }
     if time > latest { fail Refusal { reason: "{row.time} is in the future" } }
-    log.push(time, row)
+    rows.push(time, row)
   })
 
-  log.put_in_order()
-  log
+  for _, edit entries in rows.sites { order_site_entries(edit entries) }
+  order_bank_entries(edit rows.banks)
+  Log { sites: take rows.sites, banks: take rows.banks }
 }
 
-fn Log.push(edit self, time: Seconds, row: Row) {
+fn Rows.push(edit self, time: Seconds, row: Row) {
   if row.bank_event() is some(event) {
     @banks.push(BankEntry { time, bank: row.bank else fail row.lacks("bank"), event })
   } else {
