@@ -51,7 +51,10 @@ pub fn Fleet.new(records: Records) -> Fleet {
     now: records.log.end() else 0,
   }
 
-  for listing in records.sites { _ = fleet.timelines.get_or_insert(listing.site, Timeline {}) }
+  for listing in records.sites {
+    _ = fleet.timelines.get_or_insert(listing.site, Timeline.new())
+  }
+
   for Rating { bank, rated_wh } in records.banks.sorted_by(rating => rating.bank[..]) {
     if fleet.limits.has(bank) { fail Refusal { reason: "{bank} is listed twice" } }
     var limits = Limits.new(units.joules(rated_wh))

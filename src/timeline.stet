@@ -2,7 +2,8 @@
 //
 // Logs lose rows. Without its mains_on, a short cut would look like a day on battery, so a row that
 // can't follow the ones before it makes the time since then unknown.
-import ./events { SiteEntry, SiteEvent }
+import ./events { SiteEntry, SiteEvent, site_entries_are_in_order }
+import ./logged { LoggedSite }
 import ./units { Seconds, Watts }
 
 pub type Supply =
@@ -33,16 +34,34 @@ pub table Fault    | message: Str {
 
 pub data Gap { time: Seconds, fault: Fault }
 
-// The stretches run without a break from the site's first entry to its last.
-pub data Timeline {
-  stretches: List<Stretch> = [],
-  gaps: List<Gap> = [],
-  load: Watts? = none,  // The latest readings.
-  charger: Watts? = none,
+pub type Timeline {
+  pub readonly stretches: List<Stretch> = [],
+  pub readonly gaps: List<Gap> = [],
+  pub readonly load: Watts? = none,  // The latest readings.
+  pub readonly charger: Watts? = none,
 }
+  claim are_in_order(@stretches)
+
+// No two stretches overlap.
+pub spec fn are_in_order(stretches: [Stretch]) -> Bool {
+  every i in 0..stretches.size {
+    every j in 0..i { stretches[j].end <= stretches[i].start }
+  }
+}
+
+pub fn Timeline.new() -> Timeline { Timeline {} }
 
 // The stretches in a period, cut to fit it.
 pub fn Timeline.between(self, from: Seconds, to: Seconds) -> List<Stretch> {
+  claim are_in_order(result)
+  claim every part in result {
+    any stretch in @stretches { stretch.within(from, to) == part }
+  }
+
+  claim every stretch in @stretches {
+    if stretch.within(from, to) is some(part) { result.has(part) }
+  }
+
   first = @stretches.partition_point(stretch => stretch.end <= from)
   rest = @stretches[first..]
   rest[..rest.partition_point(stretch => stretch.start < to)].filter_map(
@@ -65,26 +84,111 @@ type Builder {
   last_load_change: Seconds = 0,
 }
 
-// The entries have to be in order of time.
+// Whether a stretch is what the rows say of each of its seconds.
+spec fn is_as_logged(stretch: Stretch, entries: [SiteEntry]) -> Bool {
+  if stretch.supply is :ran_out {
+    stretch.start == stretch.end
+      and logged.site_at(entries, stretch.start - 1)
+        .runs_out(logged.rows_at(entries, stretch.start))
+  } else {
+    every second in stretch.start..stretch.end {
+      logged.site_at(entries, second).supply() == stretch.supply
+    }
+  }
+}
+
+// Whether the stretches run without a break from one time to the other.
+spec fn spans(stretches: [Stretch], from: Int, to: Int) -> Bool {
+  if stretches.size == 0 { return from == to }
+  stretches[0].start == from
+    and stretches[stretches.size - 1].end == to
+    and every at in 1..stretches.size { stretches[at - 1].end == stretches[at].start }
+}
+
+spec fn begins_with_mains(entries: [SiteEntry]) -> Bool {
+  entries.size > 0 and logged.site_at(entries, entries[0].time).mains is not none
+}
+
 pub fn build(entries: [SiteEntry]) -> Timeline {
-  first = entries.first() else return Timeline {}
-  var builder = Builder {
-    mains: Source { is_on: none, since: first.time },
-    generator: Source { is_on: false, since: first.time },
+  proved require site_entries_are_in_order(entries)
+
+  // Every stretch is as the log says, or else unknown.
+  claim every stretch in result.stretches {
+    stretch.supply is :unknown or is_as_logged(stretch, entries)
   }
 
-  var previous: Seconds? = none
-  for instant in entries.chunks_by(entry => entry.time) {
-    now = instant[0].time
-    if previous is some(start) {
-      builder.timeline.stretches.push(Stretch { start, end: now, supply: builder.supply() })
+  // Only a gap makes a time unknown that the log tells of, if it begins with a mains row.
+  claim if result.gaps.is_empty() and begins_with_mains(entries) {
+    every stretch in result.stretches { is_as_logged(stretch, entries) }
+  }
+
+  claim if entries.size > 0 {
+    spans(result.stretches, entries[0].time, entries[entries.size - 1].time)
+  }
+
+  var now = entries.first()?.time else return Timeline {}
+  var builder = Builder {
+    mains: Source { is_on: none, since: now },
+    generator: Source { is_on: false, since: now },
+  }
+
+  prove every i in 0..entries.size {
+    every j in 0..=i { entries[j].time <= entries[i].time }
+  }
+
+  proof logged.stays_the_same(entries, -1, now - 1)
+  var first = 0
+  loop {
+    invariant 0 <= first < entries.size and now == entries[first].time
+    invariant first == 0 or entries[first - 1].time < now
+    invariant spans(builder.timeline.stretches, entries[0].time, now)
+    invariant builder.agrees_with(logged.site_at(entries, now - 1))
+    invariant every stretch in builder.timeline.stretches {
+      stretch.end <= now and (stretch.supply is :unknown or is_as_logged(stretch, entries))
     }
 
-    previous = now
-    builder.apply(now, instant)
-  }
+    invariant if builder.timeline.gaps.is_empty() and begins_with_mains(entries) {
+      builder.is_sure_of(logged.site_at(entries, now - 1))
+        and (first == 0 or builder.mains.is_on is not none)
+        and every stretch in builder.timeline.stretches { is_as_logged(stretch, entries) }
+    }
 
-  take builder.timeline
+    invariant if first == 0 { not builder.is_down }
+
+    var end = first + 1
+    while end < entries.size and entries[end].time == now {
+      invariant first < end <= entries.size and entries[end - 1].time == now
+
+      end += 1
+    }
+
+    proof logged.are_together(entries, first, end, now)
+    builder.apply(now, entries[first..end])
+    prove builder.agrees_with(logged.site_at(entries, now))
+    next = entries.get(end) else return take builder.timeline
+    proof logged.stays_the_same(entries, now, next.time - 1)
+    builder.timeline.stretches.push(Stretch {
+      start: now,
+      end: next.time,
+      supply: builder.supply(),
+    })
+
+    (first, now) = (end, next.time)
+  }
+}
+
+// A gap can make the builder forget the load, but it changes nothing else that it believes.
+spec fn Builder.agrees_with(self, site: LoggedSite) -> Bool {
+  @mains.is_on == site.mains
+    and @generator.is_on == site.generator
+    and site.generator is not none
+    and @is_down == site.is_down
+    and @timeline.charger == site.charger
+    and (@timeline.load is none or @timeline.load == site.load)
+}
+
+spec fn Builder.is_sure_of(self, site: LoggedSite) -> Bool {
+  @timeline.load == site.load and not @may_be_up and not (@is_down and site.has_power())
 }
 
 fn has(instant: [SiteEntry], event: SiteEvent) -> Bool {
@@ -117,11 +221,44 @@ fn Builder.supply(self) -> Supply {
 
 // Takes the rows of one instant, in the order in which they could have happened.
 fn Builder.apply(edit self, now: Seconds, instant: [SiteEntry]) {
-  for entry in instant {
-    if entry.event is :load(watts) { @read_load(now, watts) }
-    if entry.event is :charger(watts) { @timeline.charger = watts }
+  proved require every stretch in @timeline.stretches { stretch.end <= now }
+  claim every site: LoggedSite {
+    if (old self).agrees_with(site) { @agrees_with(site.after(instant)) }
   }
 
+  claim every site: LoggedSite {
+    if (old self).agrees_with(site)
+        and (old self).is_sure_of(site)
+        and (site.mains is not none or not site.is_down)
+        and @timeline.gaps.is_empty() {
+      @is_sure_of(site.after(instant))
+    }
+  }
+
+  claim @timeline.gaps.size >= old @timeline.gaps.size
+  claim old @mains.is_on is none or @mains.is_on is not none
+
+  // Earlier stretches keep their times, and only a gap changes one, to unknown.
+  claim old @timeline.stretches.size <= @timeline.stretches.size <= old @timeline.stretches.size + 1
+  claim every at, was in old @timeline.stretches {
+    stretch = @timeline.stretches[at]
+    stretch.start == was.start
+      and stretch.end == was.end
+      and (stretch.supply == was.supply
+        or (stretch.supply is :unknown and not @timeline.gaps.is_empty()))
+  }
+
+  // The only one that's added is a shutdown.
+  claim if @timeline.stretches.get(old @timeline.stretches.size) is some(added) {
+    added.start == now
+      and added.end == now
+      and (every site: LoggedSite {
+        if (old self).agrees_with(site) { site.runs_out(instant) }
+      })
+      and (added.supply is :ran_out or (added.supply is :unknown and not @timeline.gaps.is_empty()))
+  }
+
+  @read_meters(now, instant)
   mains = @switch(@mains, has(instant, :mains_on), has(instant, :mains_off))
   generator = @switch(@generator, has(instant, :generator_on), has(instant, :generator_off))
   (mains_since, generator_since) = (@mains.since, @generator.since)
@@ -134,6 +271,20 @@ fn Builder.apply(edit self, now: Seconds, instant: [SiteEntry]) {
   // A source that was off would have left the same two rows, so a dip doesn't show that it was on.
   if mains is :dipped { @mains.since = mains_since }
   if generator is :dipped { @generator.since = generator_since }
+}
+
+fn Builder.read_meters(edit self, now: Seconds, instant: [SiteEntry]) {
+  for at, entry in instant {
+    invariant @timeline.charger == (logged.last_charger(instant[..at]) else old @timeline.charger)
+    invariant if @is_down {
+      @timeline.load == old @timeline.load or (@may_be_up and @timeline.load is none)
+    } else {
+      @timeline.load == (logged.last_load(instant[..at]) else old @timeline.load)
+    }
+
+    if entry.event is :load(watts) { @read_load(now, watts) }
+    if entry.event is :charger(watts) { @timeline.charger = watts }
+  }
 }
 
 // What a meter reads while the site is off isn't the site's load.
@@ -173,6 +324,8 @@ fn Builder.follow_power(edit self, is_on: Bool) {
 }
 
 fn Builder.shut_down(edit self, now: Seconds) {
+  proved require every stretch in @timeline.stretches { stretch.end <= now }
+
   // A flat bank's voltage bounces, and raises the alarm again.
   if @is_down { return }
   if @has_power() {
