@@ -4,12 +4,13 @@
 // a late shutdown has to be able to undo what its cut seemed to prove.
 import bytes { Bytes }
 import csv
-import ./capacity { Evidence, Limits }
-import ./events { Log }
+import ./capacity { Limits }
+import ./events { BankEntry, Log }
+import ./findings { Finding, evidence_of }
 import ./input { Name, Refusal }
 import ./network { Listing, Network }
 import ./placement { Placement, Stay }
-import ./timeline { Stretch, Timeline }
+import ./timeline { Timeline }
 import ./units { Seconds, WattHours }
 
 pub const minimum_lasts_days = 180
@@ -57,12 +58,8 @@ pub fn Fleet.new(records: Records) -> Fleet {
 
   for Rating { bank, rated_wh } in records.banks.sorted_by(rating => rating.bank[..]) {
     if fleet.limits.has(bank) { fail Refusal { reason: "{bank} is listed twice" } }
-    var limits = Limits.new(units.joules(rated_wh))
-    for evidence in fleet.evidence(bank, history.stays.get(bank) else [], records.log) {
-      limits.learn(evidence)
-    }
-
-    fleet.limits[bank] = limits
+    found = fleet.evidence(bank, history.stays.get(bank) else [], records.log)
+    fleet.limits[bank] = findings.limits_from(units.joules(rated_wh), found)
   }
 
   fleet.check_listed(history.stays)
@@ -82,32 +79,95 @@ fn Fleet.check_listed(self, stays: Map<Name, List<Stay>>) {
 }
 
 // All that happened to a bank, in order, wherever it was.
-fn Fleet.evidence(self, bank: Name, stays: [Stay], log: Log) -> List<Evidence> {
-  var dated: List<(Int, Evidence)> = [(@now - minimum_lasts_days * seconds_per_day, :aged)]
-  for stay in stays {
-    dated.push((stay.from, :unwatched))
-    site = @timelines.get(stay.site) else continue
-    for stretch in site.between(stay.from, stay.to else units.end_of_time) {
-      if evidence_of(stretch) is some(evidence) { dated.push((stretch.start, evidence)) }
-    }
+fn Fleet.evidence(self, bank: Name, stays: [Stay], log: Log) -> List<Finding> {
+  proved require placement.follow_each_other(stays)
+  claim findings.are_in_order(result)
+
+  // It has all that the bank's stays and tests show, and nothing else.
+  claim every finding: Finding {
+    result.has(finding)
+      == (finding == Finding.at(lapse(@now), :aged)
+        or (any stay in stays { @shows(stay, finding) })
+        or (any entry in log.banks { is_test(entry, bank, finding) }))
   }
 
-  for entry in log.banks {
+  var found: List<Finding> = [Finding.at(lapse(@now), :aged)]
+  for done, stay in stays {
+    invariant never_overlap(found)
+    invariant done == stays.size
+      or every finding in found { is_point(finding) or finding.end <= stays[done].from }
+
+    invariant every finding: Finding {
+      found.has(finding)
+        == (finding == Finding.at(lapse(@now), :aged)
+          or any earlier in stays[..done] { @shows(earlier, finding) })
+    }
+
+    found.append(@evidence_from(stay))
+  }
+
+  spec from_stays = found
+  for done, entry in log.banks {
+    invariant never_overlap(found)
+    invariant every finding: Finding {
+      found.has(finding)
+        == (from_stays.has(finding)
+          or any earlier in log.banks[..done] { is_test(earlier, bank, finding) })
+    }
+
     if entry.event is :tested(capacity) and entry.bank == bank {
-      dated.push((entry.time, :tested(units.measured(capacity))))
+      found.push(Finding.at(entry.time, :tested(units.measured(capacity))))
     }
   }
 
-  dated.sort_by_int(pair => pair.0)
-  dated.map(pair => pair.1)
+  in_order(found)
 }
 
-fn evidence_of(stretch: Stretch) -> Evidence? {
-  match stretch.supply {
-    :charging(charger) => :recharged(units.stored(charger, stretch.duration()))
-    :battery(load) => :survived(units.drawn(load, stretch.duration()))
-    :ran_out => :shut_down
-    :down(_) => none
-    :unknown => :unwatched
+fn in_order(take found: List<Finding>) -> List<Finding> {
+  proved require never_overlap(found)
+  claim findings.are_in_order(result)
+  claim every finding: Finding { result.has(finding) == (old found).has(finding) }
+
+  found.sort_by_int(finding => finding.start)
+  found
+}
+
+// The time before which a minimum is too old to rely on.
+fn lapse(now: Seconds) -> Seconds { max(now - minimum_lasts_days * seconds_per_day, 0) }
+
+fn Fleet.evidence_from(self, stay: Stay) -> List<Finding> {
+  proved require not stay.ends_by(stay.from - 1)
+  claim never_overlap(result)
+  claim every finding in result { stay.from <= finding.start and finding.end <= stay.end() }
+  claim every finding: Finding { result.has(finding) == @shows(stay, finding) }
+
+  var found: List<Finding> = [Finding.at(stay.from, :unwatched)]
+  site = @timelines.get(stay.site) else return found
+  found + site.between(stay.from, stay.end()).map(stretch => evidence_of(stretch))
+}
+
+spec fn Fleet.shows(self, stay: Stay, finding: Finding) -> Bool {
+  finding == Finding.at(stay.from, :unwatched)
+    or (@timelines.get(stay.site) is some(site) and any stretch in site.stretches {
+      stretch.within(stay.from, stay.end()) is some(part) and finding == evidence_of(part)
+    })
+}
+
+spec fn is_test(entry: BankEntry, bank: Name, finding: Finding) -> Bool {
+  entry.bank == bank
+    and entry.event is :tested(capacity)
+    and finding == Finding.at(entry.time, :tested(units.measured(capacity)))
+}
+
+// Those that come from stretches of time are in order already.
+spec fn never_overlap(found: [Finding]) -> Bool {
+  every i in 0..found.size {
+    every j in 0..i {
+      is_point(found[i]) or is_point(found[j]) or found[j].end <= found[i].start
+    }
   }
+}
+
+spec fn is_point(finding: Finding) -> Bool {
+  finding.start == finding.end and not finding.follows_charge()
 }

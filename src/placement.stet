@@ -47,6 +47,8 @@ pub fn Placement.clear(edit self, site: Str) { _ = @banks.swap_remove(site) }
 // A bank's time at a site. It has no end if the bank is still there.
 pub data Stay { site: Name, from: Seconds, to: Seconds? = none }
 
+pub fn Stay.end(self) -> Seconds { @to else units.end_of_time }
+
 pub spec fn Stay.ends_by(self, time: Int) -> Bool { @to is some(to) and to <= time }
 
 pub spec fn Stay.has(self, second: Int) -> Bool { @from <= second and not @ends_by(second) }
@@ -105,7 +107,7 @@ spec fn History.is_no_later_than(self, time: Int) -> Bool {
 }
 
 // The bank that was last installed at a site by this second, unless it was then removed.
-spec fn logged_bank(entries: [BankEntry], site: Name, second: Int) -> Name? {
+pub spec fn logged_bank(entries: [BankEntry], site: Name, second: Int) -> Name? {
   last = entries.last() else return none
   if last.time <= second {
     if last.event is :install(named) and named == site { return last.bank }
