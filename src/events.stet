@@ -62,8 +62,15 @@ pub fn Log.new() -> Log { Log {} }
 
 pub fn Log.size(self) -> Int { @banks.size + @sites.map((_, entries) => entries.size).sum() }
 
+pub spec fn Log.ends_by(self, time: Int) -> Bool {
+  (every entry in @banks { entry.time <= time })
+    and every _, entries in @sites { (entries.last()?.time else 0) <= time }
+}
+
 // The time of the last entry, or none if there are none.
 pub fn Log.end(self) -> Seconds? {
+  claim @ends_by(result else 0)
+
   var times = @sites.filter_map((_, entries) => entries.last()?.time)
   if @banks.last() is some(entry) { times.push(entry.time) }
   times.max()

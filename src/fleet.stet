@@ -2,16 +2,19 @@
 //
 // The limits are worked out afresh from the whole log. A site that's down sends its rows late, and
 // a late shutdown has to be able to undo what its cut seemed to prove.
+part lemmas/fleet
+
 import bytes { Bytes }
 import csv
 import ./capacity { Limits }
-import ./events { BankEntry, Log }
+import ./events { BankEntry, Log, SiteEntry }
 import ./findings { Finding, evidence_of }
 import ./input { Name, Refusal }
 import ./network { Listing, Network }
-import ./placement { Placement, Stay }
-import ./timeline { Timeline }
-import ./units { Seconds, WattHours }
+import ./placement { History, Placement, Stay, logged_bank }
+import ./real { Life }
+import ./timeline { Stretch, Timeline }
+import ./units { Joules, Seconds, WattHours }
 
 pub const minimum_lasts_days = 180
 pub const seconds_per_day = 24 * 60 * 60
@@ -39,6 +42,19 @@ pub fn parse_ratings(text: Str) -> List<Rating> {
 
 // Fails if the records contradict each other.
 pub fn Fleet.new(records: Records) -> Fleet {
+  // While the log is right, each bank's limits are true of it.
+  claim if succeeds {
+    every bank, limits in result.limits {
+      real.limits_are_true(limits, records.log, bank, result.now)
+    }
+  }
+
+  claim if succeeds {
+    result.now == (records.log.end() else 0) and every rating in records.banks {
+      result.limits.get(rating.bank)?.rated == 3600 * rating.rated_wh
+    }
+  }
+
   records.log.check_readings()
   history = placement.follow(records.log.banks)
   var fleet = Fleet {
@@ -58,8 +74,8 @@ pub fn Fleet.new(records: Records) -> Fleet {
 
   for Rating { bank, rated_wh } in records.banks.sorted_by(rating => rating.bank[..]) {
     if fleet.limits.has(bank) { fail Refusal { reason: "{bank} is listed twice" } }
-    found = fleet.evidence(bank, history.stays.get(bank) else [], records.log)
-    fleet.limits[bank] = findings.limits_from(units.joules(rated_wh), found)
+    stays = history.stays.get(bank) else []
+    fleet.limits[bank] = fleet.limits_of(bank, units.joules(rated_wh), stays, records.log)
   }
 
   fleet.check_listed(history.stays)
@@ -76,6 +92,49 @@ fn Fleet.check_listed(self, stays: Map<Name, List<Stay>>) {
       }
     }
   }
+}
+
+spec fn follow_log(timelines: Map<Name, Timeline>, log: Log) -> Bool {
+  every site, timeline in timelines { timeline.is_true_to(log.sites.get(site) else []) }
+}
+
+spec fn is_logged(stay: Stay, bank: Name, log: Log) -> Bool {
+  every second: Int {
+    if stay.has(second) { logged_bank(log.banks, stay.site, second) == bank }
+  }
+}
+
+fn Fleet.limits_of(self, bank: Name, rated: Joules, stays: [Stay], log: Log) -> Limits {
+  proved require follow_log(@timelines, log) and log.ends_by(@now)
+  proved require placement.follow_each_other(stays)
+  proved require every stay in stays { is_logged(stay, bank, log) and stay.from <= @now }
+  claim result.rated == rated and real.limits_are_true(result, log, bank, @now)
+
+  found = @evidence(bank, stays, log)
+  prove every finding in found { finding.end <= @now }
+  prove every life: Life {
+    if life.only_fades(rated) and life.bears_out(log, bank) {
+      every finding in found { finding.is_true_of(life) }
+    }
+  } by {
+    prove every stay in stays {
+      every finding in found {
+        if @shows(stay, finding) { finding.is_true_of(life) }
+      }
+    } by {
+      shown_is_true(self, stay, life, rated, bank, log)
+    }
+  }
+
+  prove found.has(Finding.at(lapse(@now), :aged))
+  prove every entry in log.banks {
+    if entry.bank == bank and entry.event is :tested(capacity) {
+      found.has(Finding.at(entry.time, :tested(units.measured(capacity))))
+    }
+  }
+
+  prove max(lapse(@now), real.last_test(log.banks, bank)) <= findings.last_fresh_start(found)
+  findings.limits_from(rated, found)
 }
 
 // All that happened to a bank, in order, wherever it was.

@@ -98,7 +98,7 @@ pub spec fn History.has_stay(self, bank: Name, site: Name, second: Int) -> Bool 
   @stays.get(bank) is some(stays) and any stay in stays { stay.site == site and stay.has(second) }
 }
 
-spec fn History.is_no_later_than(self, time: Int) -> Bool {
+pub spec fn History.is_no_later_than(self, time: Int) -> Bool {
   every _, stays in @stays {
     every stay in stays {
       stay.from <= time and (stay.to is none or stay.ends_by(time))
@@ -128,6 +128,8 @@ pub fn follow(entries: [BankEntry]) -> History {
       result.has_stay(bank, site, second) == (logged_bank(entries, site, second) == bank)
     }
   }
+
+  claim if succeeds { result.is_no_later_than(entries.last()?.time else 0) }
 
   var history = History {}
   for at, entry in entries {

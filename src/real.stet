@@ -1,7 +1,7 @@
 // What the proofs take a real bank to do, and what it means for a log to be right about one. Only
 // claims use this.
 import ./capacity { Limits, State }
-import ./events { Log, SiteEntry }
+import ./events { BankEntry, Log, SiteEntry }
 import ./input { Name }
 import ./logged
 import ./placement { logged_bank }
@@ -74,6 +74,30 @@ pub spec fn Life.is_within(self, limits: Limits, since: Int, now: Int) -> Bool {
     and limits.at_least <= @at(since).capacity
     and (limits.doubt is none
       or (limits.doubt is :fell_short and @at(now).capacity < @at(since).capacity))
+}
+
+// Rule 3 for a whole log. The minimum is about 180 days before its end, or the bank's last test if
+// that's later.
+pub spec fn limits_are_true(limits: Limits, log: Log, bank: Name, now: Int) -> Bool {
+  opaque
+
+  every life: Life {
+    if life.only_fades(limits.rated) and life.bears_out(log, bank) {
+      life.is_within(limits, max(now - 180 * 24 * 3600, last_test(log.banks, bank)), now)
+    }
+  }
+}
+
+// It's 0 for a bank that has never been tested.
+pub spec fn last_test(entries: [BankEntry], bank: Name) -> Int {
+  claim 0 <= result <= units.end_of_time
+  claim result == 0 or any entry in entries {
+    entry.bank == bank and entry.event is :tested(_) and entry.time == result
+  }
+
+  last = entries.last() else return 0
+  if last.bank == bank and last.event is :tested(_) { return last.time }
+  last_test(entries[..entries.size - 1], bank)
 }
 
 // What holds of each second holds of a run of them.

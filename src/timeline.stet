@@ -85,7 +85,7 @@ type Builder {
 }
 
 // Whether a stretch is what the rows say of each of its seconds.
-spec fn is_as_logged(stretch: Stretch, entries: [SiteEntry]) -> Bool {
+pub spec fn is_as_logged(stretch: Stretch, entries: [SiteEntry]) -> Bool {
   if stretch.supply is :ran_out {
     stretch.start == stretch.end
       and logged.site_at(entries, stretch.start - 1)
@@ -94,6 +94,15 @@ spec fn is_as_logged(stretch: Stretch, entries: [SiteEntry]) -> Bool {
     every second in stretch.start..stretch.end {
       logged.site_at(entries, second).supply() == stretch.supply
     }
+  }
+}
+
+// Every stretch is as the log says, or else unknown, and none goes past its last row.
+pub spec fn Timeline.is_true_to(self, entries: [SiteEntry]) -> Bool {
+  every stretch in @stretches {
+    (stretch.supply is :unknown or is_as_logged(stretch, entries))
+      and entries.last() is some(last)
+      and stretch.end <= last.time
   }
 }
 
@@ -112,10 +121,7 @@ spec fn begins_with_mains(entries: [SiteEntry]) -> Bool {
 pub fn build(entries: [SiteEntry]) -> Timeline {
   proved require site_entries_are_in_order(entries)
 
-  // Every stretch is as the log says, or else unknown.
-  claim every stretch in result.stretches {
-    stretch.supply is :unknown or is_as_logged(stretch, entries)
-  }
+  claim result.is_true_to(entries)
 
   // Only a gap makes a time unknown that the log tells of, if it begins with a mains row.
   claim if result.gaps.is_empty() and begins_with_mains(entries) {
