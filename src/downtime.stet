@@ -73,8 +73,18 @@ spec fn count_covered(spans: [Span], until: Int) -> Int {
   }
 }
 
+pub spec fn Downtime.count(self, until: Int) -> Int { count_covered(@spans, until) }
+
 pub fn Downtime.seconds(self) -> Int {
   claim result == count_covered(@spans, if @spans.last() is some(last) { last.end } else { 0 })
+  claim result == @count(units.end_of_time) by {
+    count_run(
+      @spans,
+      if @spans.last() is some(last) { last.end } else { 0 },
+      units.end_of_time,
+      false,
+    )
+  }
 
   var total = 0
   for at, span in @spans {

@@ -2,6 +2,7 @@
 import csv
 import ./downtime { Downtime }
 import ./input { Name, Refusal }
+import ./units
 
 // A row of the list of sites. A site with no `via` has its own link to the core network.
 pub data Listing { site: Name, via: Name? }
@@ -17,6 +18,19 @@ pub type Network {
   // A relay comes before the towers behind it.
   claim every at, tower in @towers {
     if tower.relay is some(relay) { relay < at }
+  }
+
+  // Each tower is listed once among its relay's dependents, and among no other's.
+  claim @dependents.size == @towers.size
+  claim every at, tower in @towers {
+    if tower.relay is some(relay) { @dependents[relay].has(at) }
+  }
+
+  claim every relay, dependents in @dependents {
+    every at, dependent in dependents {
+      @towers.get(dependent)?.relay == relay
+        and every earlier in dependents[..at] { earlier < dependent }
+    }
   }
 
 pub fn parse(text: Str) -> List<Listing> {
@@ -86,6 +100,51 @@ pub spec fn is_cut_off(towers: [Tower], down: [Downtime], tower: Int, second: In
     or (towers[tower].relay is some(relay)
       and relay < tower
       and is_cut_off(towers, down, relay, second))
+}
+
+// Looks at each second before `until` just once, however many of the relays were down in it.
+pub spec fn seconds_cut_off(towers: [Tower], down: [Downtime], tower: Int, until: Int) -> Int {
+  decreases until
+
+  if until <= 0 { return 0 }
+  seconds_cut_off(towers, down, tower, until - 1) + Int(is_cut_off(towers, down, tower, until - 1))
+}
+
+pub spec fn lost_at(towers: [Tower], down: [Downtime], tower: Int) -> Int {
+  opaque
+
+  seconds_cut_off(towers, down, tower, units.end_of_time)
+}
+
+// The service that's lost across the network, in tower-seconds.
+pub spec fn lost_service(towers: [Tower], down: [Downtime]) -> Int {
+  range_list(0, towers.size).sum(tower => lost_at(towers, down, tower))
+}
+
+// Whether these are just the seconds in which a tower is cut off.
+pub spec fn is_outage_of(out: Downtime, towers: [Tower], down: [Downtime], tower: Int) -> Bool {
+  every second: Int { out.has(second) == is_cut_off(towers, down, tower, second) }
+}
+
+pub proof fn counts_once(out: Downtime, towers: [Tower], down: [Downtime], tower: Int) {
+  require is_outage_of(out, towers, down, tower)
+  claim out.count(units.end_of_time) == lost_at(towers, down, tower)
+
+  counts_once_until(out, towers, down, tower, units.end_of_time)
+}
+
+proof fn counts_once_until(
+  out: Downtime,
+  towers: [Tower],
+  down: [Downtime],
+  tower: Int,
+  until: Int,
+) {
+  require is_outage_of(out, towers, down, tower) and until <= units.end_of_time
+  decreases until
+  claim out.count(until) == seconds_cut_off(towers, down, tower, until)
+
+  if until > 0 { counts_once_until(out, towers, down, tower, until - 1) }
 }
 
 // Given when each tower's own power was down, returns when each was out of service.

@@ -1,8 +1,10 @@
 // Replays the recent cuts across the network, to see what other banks would have changed.
+part lemmas/replay
+
 import ./capacity { Limits }
 import ./downtime { Downtime }
 import ./fleet { Fleet }
-import ./network { Network, is_cut_off }
+import ./network { Network, Tower, counts_once, is_cut_off, is_outage_of, lost_at, lost_service }
 import ./timeline { Stretch }
 import ./units { Joules, Seconds }
 
@@ -57,7 +59,17 @@ pub fn Replay.new(fleet: Fleet, start: Seconds, assumed: fn(Limits) -> Joules) -
 }
 
 // The service that was lost, in tower-seconds.
-pub fn Replay.lost(self) -> Int { @out.sum(downtime => downtime.seconds()) }
+pub fn Replay.lost(self) -> Int {
+  claim result == lost_service(@network.towers, @down)
+
+  prove every tower in 0..@out.size {
+    @out[tower].count(units.end_of_time) == lost_at(@network.towers, @down, tower)
+  } by {
+    counts_once(@out[tower], @network.towers, @down, tower)
+  }
+
+  @out.sum(downtime => downtime.seconds())
+}
 
 pub fn Replay.down_with(self, tower: Size, capacity: Joules) -> Downtime {
   simulate_site(@stretches[tower], capacity)
@@ -71,16 +83,64 @@ pub fn Replay.fit(edit self, tower: Size, capacity: Joules) {
 
 // How much `lost` would fall by if this bank were fitted. It's negative for a change for the worse.
 pub fn Replay.saving(self, tower: Size, capacity: Joules) -> Int {
+  require tower < @down.size
+  claim result
+    == lost_service(@network.towers, @down)
+      - lost_service(@network.towers, @down.with_item_at(tower, @down_with(tower, capacity)))
+
   down = @down_with(tower, capacity)
+  spec towers = @network.towers
+  spec after = @down.with_item_at(tower, down)
+  proof same_in_front(towers, @down, tower, down)
   out = if @network.towers[tower].relay is some(relay) { down.union(@out[relay]) } else { down }
+  prove is_outage_of(out, towers, after, tower)
+
+  // The towers whose loss has been counted again.
+  spec var counted = SpecSet<Int>()
   var saved = 0, pending: List<(Size, Downtime)> = [(tower, out)]
-  while pending.pop() is some((next, next_out)) {
+  loop {
+    invariant saved == gain(towers, @down, after, counted)
+    invariant every at, item in pending {
+      tower <= item.0 < towers.size
+        and not counted.has(item.0)
+        and is_outage_of(item.1, towers, after, item.0)
+        and is_due(towers, tower, counted, item.0)
+        and every earlier in pending[..at] { earlier.0 != item.0 }
+    }
+
+    invariant every each in 0..towers.size {
+      (if counted.has(each) { each >= tower and is_due(towers, tower, counted, each) })
+        and (if is_due(towers, tower, counted, each) {
+          counted.has(each)
+            or is_outage_of(@out[each], towers, after, each)
+            or any item in pending { item.0 == each }
+        })
+    }
+
+    (next, next_out) = pending.pop() else break
     if next_out == @out[next] { continue }
+    proof counts_once(@out[next], towers, @down, next)
+    proof counts_once(next_out, towers, after, next)
+    proof gain_grows(towers, @down, after, counted, next)
     saved += @out[next].seconds() - next_out.seconds()
-    for dependent in @network.dependents[next] {
+    spec counted = counted.with_key(next)
+    spec before = pending
+    for done, dependent in @network.dependents[next] {
+      invariant pending.size == before.size + done and pending[..before.size] == before
+      invariant every at in 0..done {
+        pending[before.size + at].0 == @network.dependents[next][at]
+          and is_outage_of(
+            pending[before.size + at].1,
+            towers,
+            after,
+            @network.dependents[next][at],
+          )
+      }
+
       pending.push((dependent, @down[dependent].union(next_out)))
     }
   }
 
+  proof all_is_counted(self, tower, after[tower], counted)
   saved
 }
