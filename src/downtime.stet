@@ -20,7 +20,15 @@ pub fn Downtime.new() -> Downtime {
   Downtime {}
 }
 
-pub fn Downtime.is_empty(self) -> Bool { @spans.is_empty() }
+pub fn Downtime.is_empty(self) -> Bool {
+  claim every second: Int {
+    if result { not @has(second) }
+  }
+
+  @spans.is_empty()
+}
+
+pub spec fn Downtime.latest_start(self) -> Int { @spans.last()?.start else 0 }
 
 // Adds an outage, which can't start before the latest one did.
 pub fn Downtime.add(edit self, start: Seconds, end: Seconds) {

@@ -7,6 +7,7 @@ import ./allocation
 import ./fleet { Fleet, seconds_per_day }
 import ./input { Name }
 import ./inspection { Inspection }
+import ./network
 import ./placement { Placement }
 import ./replay { Replay }
 import ./units { Joules, Seconds }
@@ -30,6 +31,32 @@ pub data Plan {
   reuses: List<Reuse>,
   spares: List<Spare>,
   inspections: List<Inspection>,  // Of the sites that keep their banks.
+  replayed: ProofOnly<Replay>,    // The replay with every move made.
+}
+
+spec fn saved_by(moves: [Move]) -> Int { moves.sum(move => move.saving) }
+
+spec fn saved_by_reuses(reuses: [Reuse]) -> Int { reuses.sum(reuse => reuse.move.saving) }
+
+spec fn loss(replay: Replay) -> Int { network.lost_service(replay.network.towers, replay.down) }
+
+// Whether a bank has proved this much. One that's in doubt has proved nothing.
+spec fn has_proved(fleet: Fleet, bank: Name, capacity: Int) -> Bool {
+  fleet.limits.get(bank) is some(limits)
+    and capacity <= limits.at_least
+    and (limits.doubt is none or capacity == 0)
+}
+
+spec fn is_modest(reuse: Reuse, fleet: Fleet, replay: Replay) -> Bool {
+  replay.capacities.get(reuse.move.tower) is some(capacity)
+    and has_proved(fleet, reuse.bank, capacity)
+}
+
+// Whether what the bank has proved would have kept each of these towers up.
+spec fn is_enough(spare: Spare, fleet: Fleet, replay: Replay) -> Bool {
+  limits = fleet.limits.get(spare.bank) else return false
+  proved = if limits.doubt is none { limits.at_least } else { 0 }
+  every tower in spare.enough_for { replay.down_with(tower, proved).is_empty() }
 }
 
 // The fleet as it would be after the moves so far.
@@ -37,6 +64,15 @@ type Draft { fleet: read Fleet, replay: Replay, placement: Placement, changed: S
 
 pub fn make(fleet: Fleet, request: Request) -> Plan {
   claim result.replacements.size <= request.new_banks
+
+  // A used bank is counted for no more than it has proved, whether it's moved or kept as a spare.
+  claim every reuse in result.reuses { is_modest(reuse, fleet, result.replayed) }
+  claim every spare in result.spares { is_enough(spare, fleet, result.replayed) }
+
+  // The savings add up, so none is claimed twice.
+  claim result.lost_after == loss(result.replayed)
+  claim result.lost_before - result.lost_after
+    == saved_by(result.replacements) + saved_by_reuses(result.reuses)
 
   days = min(request.days, fleet.now.ceil_div(seconds_per_day))
   start = max(fleet.now - days * seconds_per_day, 0)
@@ -54,15 +90,19 @@ pub fn make(fleet: Fleet, request: Request) -> Plan {
     reuses,
     spares: draft.spares(),
     inspections: inspection.list(fleet, draft.replay, draft.changed),
+    replayed: proof_only(draft.replay),
   }
 }
 
 // Ranks the chosen sites, so that each visit saves as much as it can.
 fn Draft.replace_in_order(edit self, towers: [Size], capacity: Joules) -> List<Move> {
   claim result.size == towers.size
+  claim saved_by(result) == loss(old @replay) - loss(@replay)
 
   var waiting = towers.sorted(), moves = List<Move>()
   while waiting.find_max_by(tower => @replay.saving(tower, capacity)) is some(best) {
+    invariant saved_by(moves) == loss(old @replay) - loss(@replay)
+
     moves.push(@fit(waiting.remove(best), capacity))
   }
 
@@ -71,6 +111,9 @@ fn Draft.replace_in_order(edit self, towers: [Size], capacity: Joules) -> List<M
 
 // Takes the site's bank to the store, and replays the cuts with this capacity in its place.
 fn Draft.fit(edit self, tower: Size, capacity: Joules) -> Move {
+  claim result.tower == tower and result.saving == loss(old @replay) - loss(@replay)
+  claim @replay.capacities == (old @replay.capacities).with_item_at(tower, capacity)
+
   site = @fleet.network.towers[tower].name
   move = Move {
     tower,
@@ -86,6 +129,8 @@ fn Draft.fit(edit self, tower: Size, capacity: Joules) -> Move {
 
 // The banks in the store, weakest first, with what each can be relied on for.
 fn Draft.store(self) -> List<(Name, Joules)> {
+  claim every (bank, capacity) in result { @fleet.limits.get(bank)?.dependable() == capacity }
+
   placed = @placement.placed_banks()
   @fleet.limits
     .filter_map((bank, limits) => if placed.has(bank) { none } else { (bank, limits.dependable()) })
@@ -95,8 +140,17 @@ fn Draft.store(self) -> List<(Name, Joules)> {
 // Finds where the strongest bank in the store would save the most, and sends the weakest that does
 // as well there. Each bank that comes out joins the store, and may be sent on in its turn.
 fn Draft.reuse(edit self) -> List<Reuse> {
+  claim every reuse in result { is_modest(reuse, @fleet, @replay) }
+  claim saved_by_reuses(result) == loss(old @replay) - loss(@replay)
+
   var reuses = List<Reuse>()
   loop {
+    invariant every reuse in reuses {
+      @changed.has(reuse.move.tower) and is_modest(reuse, @fleet, @replay)
+    }
+
+    invariant saved_by_reuses(reuses) == loss(old @replay) - loss(@replay)
+
     store = @store()
     (_, strongest) = store.last() else return reuses
     (tower, saving) = @best_site(strongest) else return reuses
@@ -112,6 +166,8 @@ fn Draft.reuse(edit self) -> List<Reuse> {
 
 // The tower where a bank would save the most, and how much. No site is given a bank twice.
 fn Draft.best_site(self, capacity: Joules) -> (Size, Int)? {
+  claim if result is some((tower, _)) { not @changed.has(tower) }
+
   var best: (Size, Int)? = none
   for tower, current in @replay.capacities {
     if capacity <= current or @changed.has(tower) { continue }
@@ -123,10 +179,18 @@ fn Draft.best_site(self, capacity: Joules) -> (Size, Int)? {
 }
 
 fn Draft.spares(self) -> List<Spare> {
+  claim every spare in result { is_enough(spare, @fleet, @replay) }
+
   towers = List.filled_by(@replay.down.size, tower => Size(tower))
   had_cuts = towers.filter(tower => not @replay.down_with(tower, 0).is_empty())
-  @store().reversed().map(((bank, capacity)) => Spare {
-    bank,
-    enough_for: had_cuts.filter(tower => @replay.down_with(tower, capacity).is_empty()),
-  })
+  @store()
+    .reversed()
+    .map(((bank, capacity)) => Spare { bank, enough_for: @kept_up(had_cuts, capacity) })
+}
+
+// Those of these towers that a bank of this capacity would have kept up through every cut.
+fn Draft.kept_up(self, towers: [Size], capacity: Joules) -> List<Size> {
+  claim every tower in result { @replay.down_with(tower, capacity).is_empty() }
+
+  towers.filter(tower => @replay.down_with(tower, capacity).is_empty())
 }

@@ -8,10 +8,32 @@ import ./network { Network, Tower, counts_once, is_cut_off, is_outage_of, lost_a
 import ./timeline { Stretch }
 import ./units { Joules, Seconds }
 
+spec fn is_cut_at(stretch: Stretch, second: Int) -> Bool {
+  stretch.supply is :battery(_) | :down(_) and stretch.start <= second < stretch.end
+}
+
 // When a site would have been down, had it begun these stretches with a full bank of this capacity.
 pub fn simulate_site(stretches: [Stretch], capacity: Joules) -> Downtime {
+  proved require timeline.are_in_order(stretches)
+  claim never panics
+
+  // No time is lost while the site has power, or in a gap in the log.
+  claim every second: Int {
+    if result.has(second) {
+      any stretch in stretches { is_cut_at(stretch, second) }
+    }
+  }
+
   var down = Downtime.new(), charge: Int = capacity
-  for stretch in stretches {
+  for done, stretch in stretches {
+    invariant 0 <= charge <= capacity
+    invariant done == stretches.size or down.latest_start() <= stretches[done].start
+    invariant every second: Int {
+      if down.has(second) {
+        any earlier in stretches[..done] { is_cut_at(earlier, second) }
+      }
+    }
+
     match stretch.supply {
       :charging(charger) => {
         stored = units.stored(charger, stretch.duration())
@@ -43,6 +65,13 @@ pub type Replay {
     every second: Int {
       @out[tower].has(second) == is_cut_off(@network.towers, @down, tower, second)
     }
+  }
+
+  // Each tower's downtime is what its own cuts do to the bank that it has now.
+  claim @stretches.size == @down.size and @capacities.size == @down.size
+  claim every stretches in @stretches { timeline.are_in_order(stretches) }
+  claim every tower in 0..@down.size {
+    @down[tower] == simulate_site(@stretches[tower], @capacities[tower])
   }
 
 // Replays the log from `start`. `assumed` picks a capacity from within a bank's limits.

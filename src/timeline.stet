@@ -20,6 +20,14 @@ pub fn Stretch.duration(self) -> Seconds { @end - @start }
 // The part of the stretch in this period, or none if there's no such part. A shutdown at either
 // edge of the period is left out, since fitting or pulling a bank can cause one.
 pub fn Stretch.within(self, from: Seconds, to: Seconds) -> Stretch? {
+  claim every second: Int {
+    (result is some(part) and part.start <= second < part.end)
+      == (@start <= second < @end and from <= second < to)
+  }
+
+  claim if @start == @end { (result == self) == (from < @start < to) }
+  claim if result is some(part) { part.supply == @supply }
+
   if @end <= from or @start >= to or from > to { return none }
   Stretch { start: max(@start, from), end: min(@end, to), supply: @supply }
 }
