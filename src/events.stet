@@ -70,6 +70,9 @@ pub spec fn Log.ends_by(self, time: Int) -> Bool {
 // The time of the last entry, or none if there are none.
 pub fn Log.end(self) -> Seconds? {
   claim @ends_by(result else 0)
+  claim if result is some(time) {
+    @banks.last()?.time == time or any _, entries in @sites { entries.last()?.time == time }
+  }
 
   var times = @sites.filter_map((_, entries) => entries.last()?.time)
   if @banks.last() is some(entry) { times.push(entry.time) }

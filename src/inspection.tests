@@ -1,4 +1,5 @@
 import ./helpers { commission, cut, fleet_of, hour, install, row }
+import ./units
 
 fn listed(fleet: Fleet) -> List<Text> {
   list(fleet, Replay.new(fleet, 0, limits => limits.at_most), Set())
@@ -26,6 +27,21 @@ test "a site whose evidence conflicts needs a test" {
   expect after(cut("A", 20, 30, shutdown: 22) + cut("A", 40, 48)) == ["a outlasted"]
   expect after(cut("A", 20, 29) + cut("A", 50, 52) + cut("A", 53, 59, shutdown: 54))
     == ["a fell_short"]
+}
+
+test "a bank that's in doubt has all of its cuts at stake" {
+  rows = [commission("A"), install(0, "A", "a"), cut("A", 20, 32)]
+  fleet = fleet_of("A,", "a,10000", rows)
+  replay = Replay.new(fleet, 0, limits => limits.at_most)
+  expect list(fleet, replay, Set()).map(inspection => inspection.at_stake) == [10 * hour]
+}
+
+test "limits that are no more than a quarter of the rating apart are close enough" {
+  var limits = Limits.new(100)
+  proved = each(74, 75)
+  limits.learn(:survived(units.Energy { least: proved, most: proved }))
+  expect (reason_to_test(limits, has_readings: true, shut_down_lately: true) is none)
+    == (proved == 75)
 }
 
 test "a bank isn't blamed for the shutdowns of the one before it" {

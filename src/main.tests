@@ -64,6 +64,22 @@ test "each run updates the limits, and a late shutdown corrects them" with scena
   })
 }
 
+test "a row that's in both the wrong file and the right one is kept" with scenarios {
+  with_tool(() => {
+    _ = output("learn cut shutdown")
+    expect output("learn --forget shutdown shutdown") == "Added 1 new row, and forgot 1."
+  })
+}
+
+test "a row may be up to a day in the future" with scenarios {
+  with_tool(() => {
+    (ahead, exit_code) = each((23h, 0), (25h, 1))
+    time = input.format_time(units.Seconds((Clock.now() + ahead).seconds()))
+    write_file("ahead", "{header}{time},Kano,load,900,")
+    expect run_command("learn ahead").exit_code == exit_code
+  })
+}
+
 test "the plan ranks replacements" with scenarios {
   with_tool(() => {
     expect output("plan --new 0") == """

@@ -74,6 +74,12 @@ test "a bank that's in doubt isn't sent anywhere" {
   expect fleet.limits["b"].doubt is :outlasted and plan_for(fleet, 0).reuses.is_empty()
 }
 
+test "a site that's given another bank isn't also listed for a test" {
+  fleet = fleet_of("A,", "a,1000", [equipped("A"), cut("A", 20, 21), cut("A", 30, 39)])
+  expect plan_for(fleet, 0).inspections.size == 1
+  expect plan_for(fleet, 1).replacements.size == 1 and plan_for(fleet, 1).inspections.is_empty()
+}
+
 type Banks = Int where 0 <= it <= 4
 
 type Spares = List<Banks> where it.size <= 3

@@ -24,6 +24,11 @@ test "a generator ends the drain" {
   expect lost_hours([cut("A", 10, 20), row(13 * hour, "A,generator_on")], 2) == 1
 }
 
+test "a gap isn't replayed, and the bank is full after it" {
+  expect lost_hours([cut("A", 10, 12), row(12 * hour + 60, "A,mains_off"), cut("A", 30, 32)], 2)
+    == 0
+}
+
 test "cuts before the start aren't replayed" {
   expect lost_hours([cut("A", 10, 15), cut("A", 30, 34)], 2, start: 20 * hour) == 2
 }

@@ -50,6 +50,8 @@ test "a lost mains_off isn't read as a long recharge" {
 test "a row may have been lost before a flicker" {
   expect supplies([(4, :mains_off), (4, :shutdown), (4, :mains_on), (8, :mains_on)])
     == "0-4 unknown, 4-4 unknown, 4-8 unknown"
+  expect supplies([(1, :generator_on), (4, :generator_off), (4, :generator_on), (8, :generator_on)])
+    == "0-1 charging(9), 1-4 unknown, 4-8 unknown"
 }
 
 test "a lost generator row spoils only the time that it could have changed" {

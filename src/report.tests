@@ -1,0 +1,56 @@
+import ./helpers { commission, cut, fleet_of, hour, install, row }
+import ./plan
+
+// The two numbers in a range such as "1,900 to 2,100" or "1:54 to 2:06", which is in minutes.
+fn ends(range: Str) -> List<Int> {
+  range.replace(",", "").split_text(" to ").map(number => {
+    parts = number.split(':').map(part => part.to_int() else panic("it's a number"))
+    if parts is [hours, rest] { hours * 60 + rest } else { parts[0] }
+  })
+}
+
+type Load = Int where 1 <= it <= 3000
+type Lasted = Int where 0 <= it <= 3 * hour
+
+test "limits and endurance are rounded outward, so they hold all that the exact ones do" (
+  load: Load,
+  lasted: Lasted,
+) {
+  fleet = fleet_of("A,", "x,10000", [
+    commission("A") + install(0, "A", "x") + row(hour, "A,load,{load}"),
+    cut("A", 20, 30) + row(20 * hour + lasted, "A,shutdown"),
+  ])
+
+  limits = fleet.limits["x"]
+  cells = bank_row(fleet, "x", limits)
+  for (cell, unit) in [(cells[3], 3600), (cells[4], load * 60)] {
+    [low, high] = ends(cell) else panic("it's a range")
+    expect low * unit <= limits.at_least < (low + 1) * unit
+    expect (high - 1) * unit < limits.at_most <= high * unit
+  }
+}
+
+test "a bank that's in doubt is shown to be" {
+  fleet = fleet_of("A, B,", "a,10000 b,10000", [
+    commission("A") + install(0, "A", "a") + cut("A", 20, 30, shutdown: 22) + cut("A", 40, 48),
+    commission("B") + install(0, "B", "b") + cut("B", 20, 29),
+    cut("B", 50, 52) + cut("B", 53, 59, shutdown: 54),
+  ])
+
+  expect banks(fleet) == """
+    Bank  Site  Rated (Wh)       Holds (Wh)   Lasts (h:mm)  Doubt
+    a     A         10,000  7,600 to 10,000  7:36 to 10:00  outlasted its maximum
+    b     B         10,000  8,550 to 10,000  8:33 to 10:00  fell short of its minimum
+
+    """
+}
+
+test "a plan whose search was cut short says so" {
+  sites = List.filled_by(14, at => if at == 0 { "s0," } else { "s{at},s{at - 1}" })
+  rows = List.filled_by(14, at => commission("s{at}") + cut("s{at}", 10 + at, 11 + at))
+  weak_sites = each(12, 14)
+  fleet = fleet_of(sites.join(" "), "", rows[..weak_sites])
+  request = Request { new_banks: 10, new_capacity: units.joules(9000), days: 30 }
+  expect planned(fleet, request, plan.make(fleet, request)).contains("a better one may exist")
+    == (weak_sites > 12)
+}
