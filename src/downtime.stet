@@ -85,17 +85,11 @@ pub spec fn Downtime.count(self, until: Int) -> Int { count_covered(@spans, unti
 
 pub fn Downtime.seconds(self) -> Int {
   claim result == count_covered(@spans, if @spans.last() is some(last) { last.end } else { 0 })
-  claim result == @count(units.end_of_time) by {
-    count_run(
-      @spans,
-      if @spans.last() is some(last) { last.end } else { 0 },
-      units.end_of_time,
-      false,
-    )
-  }
+  claim result == @count(units.end_of_time)
 
   var total = 0
   for at, span in @spans {
+    // The total is the count up to the end of the span before.
     invariant total == count_covered(@spans, if at == 0 { 0 } else { @spans[at - 1].end })
 
     // The gap before this span adds nothing to the count.

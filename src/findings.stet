@@ -81,6 +81,8 @@ pub fn evidence_of(stretch: Stretch) -> Finding {
 pub fn limits_from(rated: Joules, findings: [Finding]) -> Limits {
   proved require are_in_order(findings)
   claim result.rated == rated
+
+  // True findings give true limits.
   claim every life: Life, now: Seconds {
     if life.only_fades(rated)
         and (every finding in findings { finding.end <= now and finding.is_true_of(life) }) {
@@ -97,21 +99,16 @@ pub fn limits_from(rated: Joules, findings: [Finding]) -> Limits {
 
   var limits = Limits.new(rated), reached: Seconds = 0
   for done, finding in findings {
-    invariant limits.rated == rated
     invariant reached == 0 or any earlier in findings[..done] { earlier.end == reached }
-    invariant every earlier in findings[..done] { earlier.end <= reached }
+
+    // The limits are true of the bank at the time that has been reached.
     invariant every life: Life {
       if life.only_fades(rated) and (every each in findings { each.is_true_of(life) }) {
         limits.are_true_of(life.at(reached), life.at(last_fresh_start(findings[..done])).capacity)
       }
     }
 
-    invariant every at, earlier in findings[..done] {
-      if earlier.evidence is some(:survived(drawn)) and keep_minimum(findings[at + 1..done]) {
-        limits.at_least >= min(drawn.least, rated)
-      }
-    }
-
+    // Anything may have happened to its charge in a time that no finding covers.
     if finding.start > reached { limits.learn(:unwatched) }
     if finding.evidence is some(evidence) { limits.learn(evidence) }
     reached = max(reached, finding.end)

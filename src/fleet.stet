@@ -49,6 +49,7 @@ pub fn Fleet.new(records: Records) -> Fleet {
     }
   }
 
+  // That's as of the end of the log, and for the rating that each bank is listed with.
   claim if succeeds {
     result.now == (records.log.end() else 0) and every rating in records.banks {
       result.limits.get(rating.bank)?.rated == 3600 * rating.rated_wh
@@ -111,6 +112,8 @@ fn Fleet.limits_of(self, bank: Name, rated: Joules, stays: [Stay], log: Log) -> 
   claim result.rated == rated and real.limits_are_true(result, log, bank, @now)
 
   found = @evidence(bank, stays, log)
+
+  // Every finding is true, and none is about the future.
   prove every finding in found { finding.end <= @now }
   prove every life: Life {
     if life.only_fades(rated) and life.bears_out(log, bank) {
@@ -126,6 +129,7 @@ fn Fleet.limits_of(self, bank: Name, rated: Joules, stays: [Stay], log: Log) -> 
     }
   }
 
+  // The minimum starts afresh when it lapses, and at each test.
   prove found.has(Finding.at(lapse(@now), :aged))
   prove every entry in log.banks {
     if entry.bank == bank and entry.event is :tested(capacity) {
@@ -133,7 +137,6 @@ fn Fleet.limits_of(self, bank: Name, rated: Joules, stays: [Stay], log: Log) -> 
     }
   }
 
-  prove max(lapse(@now), real.last_test(log.banks, bank)) <= findings.last_fresh_start(found)
   findings.limits_from(rated, found)
 }
 
@@ -152,7 +155,6 @@ fn Fleet.evidence(self, bank: Name, stays: [Stay], log: Log) -> List<Finding> {
 
   var found: List<Finding> = [Finding.at(lapse(@now), :aged)]
   for done, stay in stays {
-    invariant never_overlap(found)
     invariant done == stays.size
       or every finding in found { is_point(finding) or finding.end <= stays[done].from }
 
@@ -167,7 +169,6 @@ fn Fleet.evidence(self, bank: Name, stays: [Stay], log: Log) -> List<Finding> {
 
   spec from_stays = found
   for done, entry in log.banks {
-    invariant never_overlap(found)
     invariant every finding: Finding {
       found.has(finding)
         == (from_stays.has(finding)

@@ -96,10 +96,7 @@ pub proof fn stays_the_same(entries: [SiteEntry], from: Int, to: Int) {
   decreases to - from
   claim every second in from..=to { site_at(entries, second) == site_at(entries, from) }
 
-  if from < to {
-    stays_the_same(entries, from, to - 1)
-    prove rows_at(entries, to).size == 0
-  }
+  if from < to { stays_the_same(entries, from, to - 1) }
 }
 
 // In a log that's in order, a second's rows are next to each other.
@@ -108,8 +105,7 @@ pub proof fn are_together(entries: [SiteEntry], first: Int, end: Int, second: In
   require every at, entry in entries { (entry.time == second) == (first <= at < end) }
   claim rows_at(entries, second) == entries[first..end]
 
-  prove entries == entries[..first] + entries[first..end] + entries[end..]
-
+  // None of them is before those positions, or after them.
   filter_none(entries[..first], entry => entry.time == second)
   filter_all(entries[first..end], entry => entry.time == second)
   filter_none(entries[end..], entry => entry.time == second)

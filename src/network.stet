@@ -129,22 +129,6 @@ pub spec fn is_outage_of(out: Downtime, towers: [Tower], down: [Downtime], tower
 pub proof fn counts_once(out: Downtime, towers: [Tower], down: [Downtime], tower: Int) {
   require is_outage_of(out, towers, down, tower)
   claim out.count(units.end_of_time) == lost_at(towers, down, tower)
-
-  counts_once_until(out, towers, down, tower, units.end_of_time)
-}
-
-proof fn counts_once_until(
-  out: Downtime,
-  towers: [Tower],
-  down: [Downtime],
-  tower: Int,
-  until: Int,
-) {
-  require is_outage_of(out, towers, down, tower) and until <= units.end_of_time
-  decreases until
-  claim out.count(until) == seconds_cut_off(towers, down, tower, until)
-
-  if until > 0 { counts_once_until(out, towers, down, tower, until - 1) }
 }
 
 // Given when each tower's own power was down, returns when each was out of service.

@@ -101,8 +101,6 @@ fn Draft.replace_in_order(edit self, towers: [Size], capacity: Joules) -> List<M
 
   var waiting = towers.sorted(), moves = List<Move>()
   while waiting.find_max_by(tower => @replay.saving(tower, capacity)) is some(best) {
-    invariant saved_by(moves) == loss(old @replay) - loss(@replay)
-
     moves.push(@fit(waiting.remove(best), capacity))
   }
 

@@ -28,11 +28,6 @@ pub fn simulate_site(stretches: [Stretch], capacity: Joules) -> Downtime {
   for done, stretch in stretches {
     invariant 0 <= charge <= capacity
     invariant done == stretches.size or down.latest_start() <= stretches[done].start
-    invariant every second: Int {
-      if down.has(second) {
-        any earlier in stretches[..done] { is_cut_at(earlier, second) }
-      }
-    }
 
     match stretch.supply {
       :charging(charger) => {
@@ -93,8 +88,6 @@ pub fn Replay.lost(self) -> Int {
 
   prove every tower in 0..@out.size {
     @out[tower].count(units.end_of_time) == lost_at(@network.towers, @down, tower)
-  } by {
-    counts_once(@out[tower], @network.towers, @down, tower)
   }
 
   @out.sum(downtime => downtime.seconds())

@@ -131,7 +131,7 @@ pub fn build(entries: [SiteEntry]) -> Timeline {
 
   claim result.is_true_to(entries)
 
-  // Only a gap makes a time unknown that the log tells of, if it begins with a mains row.
+  // A log that begins with a mains row and has no gap is believed in full.
   claim if result.gaps.is_empty() and begins_with_mains(entries) {
     every stretch in result.stretches { is_as_logged(stretch, entries) }
   }
@@ -153,8 +153,6 @@ pub fn build(entries: [SiteEntry]) -> Timeline {
   proof logged.stays_the_same(entries, -1, now - 1)
   var first = 0
   loop {
-    invariant 0 <= first < entries.size and now == entries[first].time
-    invariant first == 0 or entries[first - 1].time < now
     invariant spans(builder.timeline.stretches, entries[0].time, now)
     invariant builder.agrees_with(logged.site_at(entries, now - 1))
     invariant every stretch in builder.timeline.stretches {

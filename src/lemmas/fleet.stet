@@ -37,19 +37,7 @@ proof fn part_is_true(
   }
 
   if stretch.within(stay.from, stay.end()) is some(part) {
-    if part.supply is :ran_out {
-      prove stay.has(part.start) and stay.has(part.start - 1)
-      prove life.bears_out_second(entries, part.start, true)
-    } else if part.supply is not :unknown {
-      prove every second in part.start..part.end {
-        real.could_follow(part.supply, 1, life.at(second), life.at(second + 1))
-      } by {
-        prove stay.has(second)
-        prove logged_bank(log.banks, stay.site, second) == bank
-      }
-
-      life.adds_up(part.supply, part.start, part.end)
-    }
+    if part.supply is not (:ran_out | :unknown) { life.adds_up(part.supply, part.start, part.end) }
   }
 }
 

@@ -68,8 +68,6 @@ proof fn all_is_counted(replay: Replay, first: Int, new: Downtime, counted: Spec
     }
   } by {
     is_unchanged(replay, first, new, counted, tower)
-    counts_once(replay.out[tower], towers, replay.down, tower)
-    counts_once(replay.out[tower], towers, after, tower)
   }
 }
 
