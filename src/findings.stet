@@ -57,6 +57,14 @@ pub spec fn last_fresh_start(findings: [Finding]) -> Int {
 pub fn evidence_of(stretch: Stretch) -> Finding {
   claim result.start == stretch.start and result.end == stretch.end and not result.starts_afresh()
 
+  // A time on battery always counts as survived, and only the moment of a shutdown as one.
+  claim if stretch.supply is :battery(load) {
+    result.evidence is some(:survived(drawn))
+      and drawn.least == 95 * load * (stretch.end - stretch.start) / 100
+  }
+
+  claim (result.evidence is some(:shut_down)) == (stretch.supply is :ran_out)
+
   // If a real bank did what the stretch says, the finding is true of it.
   claim every life: Life, rated: Joules {
     (before, after) = (life.at(stretch.start), life.at(stretch.end))

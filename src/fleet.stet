@@ -49,7 +49,21 @@ pub fn Fleet.new(records: Records) -> Fleet {
     }
   }
 
-  // That's as of the end of the log, and for the rating that each bank is listed with.
+  // Nor are they just left wide: every cut that a bank survived counts toward its minimum.
+  claim if succeeds {
+    every site, entries in records.log.sites {
+      result.timelines.get(site) == timeline.build(entries)
+    }
+  }
+
+  claim if succeeds and placement.follow(records.log.banks) returns history {
+    every bank, limits in result.limits {
+      stays = history.stays.get(bank) else []
+      credits_cuts(limits, result.timelines, stays, records.log, bank, result.now)
+    }
+  }
+
+  // Now is the end of the log, and each bank has the rating that it's listed with.
   claim if succeeds {
     result.now == (records.log.end() else 0) and every rating in records.banks {
       result.limits.get(rating.bank)?.rated == 3600 * rating.rated_wh
@@ -105,11 +119,41 @@ spec fn is_logged(stay: Stay, bank: Name, log: Log) -> Bool {
   }
 }
 
+// Whether the minimum is at least what each survived stretch drew, unless that has lapsed, or the
+// bank has since shut down or been tested.
+spec fn credits_cuts(
+  limits: Limits,
+  timelines: Map<Name, Timeline>,
+  stays: [Stay],
+  log: Log,
+  bank: Name,
+  now: Seconds,
+) -> Bool {
+  opaque
+
+  every cut: Finding {
+    if cut.evidence is some(:survived(drawn))
+        and (any stay in stays { shows(timelines, stay, cut) })
+        and cut.start > lapse(now)
+        and (every entry in log.banks {
+          if entry.bank == bank and entry.event is :tested(_) { entry.time < cut.start }
+        })
+        and (every later: Finding {
+          if later.evidence is some(:shut_down) and later.start >= cut.start {
+            every stay in stays { not shows(timelines, stay, later) }
+          }
+        }) {
+      limits.at_least >= min(drawn.least, limits.rated)
+    }
+  }
+}
+
 fn Fleet.limits_of(self, bank: Name, rated: Joules, stays: [Stay], log: Log) -> Limits {
   proved require follow_log(@timelines, log) and log.ends_by(@now)
   proved require placement.follow_each_other(stays)
   proved require every stay in stays { is_logged(stay, bank, log) and stay.from <= @now }
   claim result.rated == rated and real.limits_are_true(result, log, bank, @now)
+  claim credits_cuts(result, @timelines, stays, log, bank, @now)
 
   found = @evidence(bank, stays, log)
 
@@ -122,7 +166,7 @@ fn Fleet.limits_of(self, bank: Name, rated: Joules, stays: [Stay], log: Log) -> 
   } by {
     prove every stay in stays {
       every finding in found {
-        if @shows(stay, finding) { finding.is_true_of(life) }
+        if shows(@timelines, stay, finding) { finding.is_true_of(life) }
       }
     } by {
       shown_is_true(self, stay, life, rated, bank, log)
@@ -149,7 +193,7 @@ fn Fleet.evidence(self, bank: Name, stays: [Stay], log: Log) -> List<Finding> {
   claim every finding: Finding {
     result.has(finding)
       == (finding == Finding.at(lapse(@now), :aged)
-        or (any stay in stays { @shows(stay, finding) })
+        or (any stay in stays { shows(@timelines, stay, finding) })
         or (any entry in log.banks { is_test(entry, bank, finding) }))
   }
 
@@ -161,7 +205,7 @@ fn Fleet.evidence(self, bank: Name, stays: [Stay], log: Log) -> List<Finding> {
     invariant every finding: Finding {
       found.has(finding)
         == (finding == Finding.at(lapse(@now), :aged)
-          or any earlier in stays[..done] { @shows(earlier, finding) })
+          or any earlier in stays[..done] { shows(@timelines, earlier, finding) })
     }
 
     found.append(@evidence_from(stay))
@@ -199,16 +243,16 @@ fn Fleet.evidence_from(self, stay: Stay) -> List<Finding> {
   proved require not stay.ends_by(stay.from - 1)
   claim never_overlap(result)
   claim every finding in result { stay.from <= finding.start and finding.end <= stay.end() }
-  claim every finding: Finding { result.has(finding) == @shows(stay, finding) }
+  claim every finding: Finding { result.has(finding) == shows(@timelines, stay, finding) }
 
   var found: List<Finding> = [Finding.at(stay.from, :unwatched)]
   site = @timelines.get(stay.site) else return found
   found + site.between(stay.from, stay.end()).map(stretch => evidence_of(stretch))
 }
 
-spec fn Fleet.shows(self, stay: Stay, finding: Finding) -> Bool {
+spec fn shows(timelines: Map<Name, Timeline>, stay: Stay, finding: Finding) -> Bool {
   finding == Finding.at(stay.from, :unwatched)
-    or (@timelines.get(stay.site) is some(site) and any stretch in site.stretches {
+    or (timelines.get(stay.site) is some(site) and any stretch in site.stretches {
       stretch.within(stay.from, stay.end()) is some(part) and finding == evidence_of(part)
     })
 }

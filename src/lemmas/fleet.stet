@@ -6,7 +6,7 @@ proof fn shown_is_true(fleet: Fleet, stay: Stay, life: Life, rated: Joules, bank
   require follow_log(fleet.timelines, log) and is_logged(stay, bank, log)
   require life.only_fades(rated) and life.bears_out(log, bank)
   claim every finding: Finding {
-    if fleet.shows(stay, finding) { finding.is_true_of(life) }
+    if shows(fleet.timelines, stay, finding) { finding.is_true_of(life) }
   }
 
   if fleet.timelines.get(stay.site) is some(site) and log.sites.get(stay.site) is some(entries) {
