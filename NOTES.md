@@ -15,13 +15,14 @@ SPEC.md is a brief, so these were decided without the owner.
 - **What do the logs look like?** No vendor's format was given, so the program reads its own CSV.
 
 ## Rules that must always hold
-1. A cut that my batteries survived proves only a minimum. It never lowers their maximum.
+1. A cut that my batteries survived proves a minimum, and only that. It never lowers their maximum.
 2. A shutdown after a partial recharge is never read as full capacity.
 3. While the log is right, a bank never holds more than the maximum that I'm shown. It held at least
    the minimum 180 days ago, or at its last test if that's later. So a bank that hasn't faded since
    then is between its limits, and one that has may now hold less than its minimum, by as much as it
    has lost. This takes it that no bank gains capacity, or holds more than its rating.
-4. Each bank is at one site at a time, in the log and in the plan.
+4. Each bank is at one site at a time, in the log and in the plan. No moment of a cut is credited to
+   two banks.
 5. A tower's lost minutes count once, even when several of its relays fail together.
 6. The plan uses no more new banks than I have, and puts them where they save the most. It counts a
    used bank for no more than it has proved.
@@ -36,7 +37,7 @@ SPEC.md is a brief, so these were decided without the owner.
   The time in question proves nothing, and isn't replayed. For a lost `generator_on`, it goes back
   to the site's last generator row or shutdown, since a generator can run on from cut to cut.
 - If the load changed in the time in question, it's unknown until the next reading.
-- A lost row goes unnoticed until the next one for that source of power, and two in a row for good.
+- A lost row can go unnoticed until the next for that source of power, and two in a row for good.
   So a lost `mains_on` can make a minimum too high until the next cut.
 - A site that shut down proves nothing more until power comes on, even if it goes off again first.
 - Power going off and on in one instant doesn't bring up a site that's down, or show that it was on.
@@ -54,6 +55,7 @@ SPEC.md is a brief, so these were decided without the owner.
 - "Now" is the time of the log's last row, for the 180 days and for the replay.
 - No bank is credited with more than its rating, and none is taken to be full when it's fitted.
 - A test, or a shutdown from full, overrules older evidence that disagrees.
+- After a test, a bank's charge is unknown, and is followed again from its site's next row.
 - A bank is in doubt if it outlasts its maximum, which then goes back to its rating, or if it falls
   short of its minimum after a partial recharge. A test, a shutdown from full or 180 days ends that.
 - A shutdown at the moment when a bank is fitted or pulled isn't held against it.

@@ -73,27 +73,64 @@ All are CSV with a header, and numbers are whole.
 | `install`, `remove` | `bank` was fitted or taken out. Fitting one sends the old one to the store. |
 | `test` | A proper test found that `bank` holds `value` Wh. It needs no site. |
 
-NOTES.md has the assumptions about meters, chargers and aging.
+NOTES.md has the assumptions about meters, chargers and aging, and what's made of a lost row.
+
+## What the limits promise
+While the log is right, a bank holds **no more than its maximum now**. Its **minimum is something
+that it held 180 days ago**, or at its last test if that's later. So a bank that hasn't faded since
+then is between its limits.
+
+A bank that has faded may now hold less than its minimum, by as much as it has lost. If it proved
+8 kWh five months ago and has since halved, it's still shown with that minimum, and the plan may
+move it on the strength of that. A test or a shutdown from full corrects it.
 
 ## What's proved, and what's tested
-**Proved:**
-- If a bank's real capacity and charge are within its limits, true evidence leaves them there.
-- A cut that a bank survived never lowers its maximum.
+The proofs start from the rows as they were read, and stop at the numbers that the reports are
+given. They're about runs that give an answer.
+
+**Proved of the limits:**
+- The promise above, for every log and every bank, however it moves, fades or is tested. A bank is
+  only ever in doubt if it has faded. That takes it that:
+  - No bank gains capacity, or holds more than its rating.
+  - The log is right, to the second. Each load and test is 95% to 105% of its reading, a bank stores
+    half to all of what it's offered until it's full, and it's empty at a shutdown. src/logged.stet
+    says how rows are read, and src/real.stet what a bank is taken to do.
+- A cut that a bank survived never lowers its maximum, and raises its minimum. Up to its rating,
+  that's at least 95% of what the meter read between any two rows of the cut, until a shutdown, a
+  test or 180 days. Nothing else but a test raises a minimum.
 - No shutdown, however little the bank had recharged, takes its maximum below its real capacity,
-  so long as the evidence is true. Unless it was known to be full, its minimum stays too.
-- The record of where banks are never has one at two sites.
-- In a replay, a tower is out in exactly the seconds when it or one of its relays is down, and its
-  lost time counts each of those seconds once.
+  so long as the log is right. Unless it was known to be full, its minimum stays too.
+- A site's time is read as its rows say, or else as unknown. If its log begins with a mains row and
+  has no gap, every second is read as they say.
+
+**Proved of where banks are:**
+- A bank's stays never overlap, and nor do two banks' stays at one site. Each second at a site
+  belongs to the bank that was last installed there, unless it was removed.
+- A bank learns only from its own stays and tests. No second of a cut, and no shutdown, is credited
+  to two banks.
+
+**Proved of the plan:**
+- In a replay, a site is only down during a cut, and a tower is out in exactly the seconds when it
+  or one of its relays is down. The lost time counts each of those seconds once.
+- Each saving is exactly what its move takes off the lost time. The savings add up to the difference
+  between the two totals, before they're rounded to minutes.
+- A used bank that's moved, or named as a spare, is counted for no more than its minimum, and for
+  nothing if it's in doubt.
 - A plan uses no more new banks than you have.
 
 **Checked on every run:** each used bank that the plan moves is at no other site by then.
 
 **Only tested:**
-- Turning the log into evidence for the right bank, against simulated banks of known capacity.
-- When a site would be down in a replay, against a count that steps through the days.
-- That no other choice of sites saves more, against trying them all on small networks, and that
-  the savings add up. If a route has too many weak sites to try every choice, which takes more
-  than 12, the plan says so.
-- The advice on used banks and on tests, and all the printed reports.
+- That a lost mains or generator row is noticed, and then misleads no limit, in a simulated region.
+  NOTES.md says which losses can't be noticed, and then the promise doesn't hold.
+- That a shutdown in the log is noticed, and that one from full brings the maximum down to within 5%
+  of what the meter read.
+- Reading the CSV files, and that a log is refused only when it should be.
+- How much of a cut a site would be down for in a replay, against a count that steps through the
+  days. Also which days are replayed, and that a bank in service is counted at its maximum.
+- That no other choice of sites saves more, against trying them all on small networks. If a route
+  has too many weak sites to try every choice, which takes more than 12, the plan says so.
+- Which used banks go where, the advice on tests, and all the printed reports, which round the
+  limits outward.
 - That repeated or reordered logs change nothing, and that the memory survives a crash, a power
   loss and two runs at once. A damaged one is refused.
