@@ -20,6 +20,11 @@ test "a quick shutdown after an hour's recharge doesn't condemn the bank" {
   expect limits_after([cut("A", 20, 27), cut("A", 28, 35, shutdown: 30)]) == (6650, 8450)
 }
 
+test "a shutdown from full measures a bank that lasted longer than it did before" {
+  second = row(99 * hour, "A,mains_off") + row(99 * hour + 4 * 60, "A,shutdown")
+  expect limits_after([cut("A", 20, 25), row(20 * hour + 3 * 60, "A,shutdown"), second]) == (63, 70)
+}
+
 test "a bank takes its limits with it, and learns nothing from the site that it left" {
   moved = [cut("A", 20, 23), install(30, "A", "y"), cut("A", 50, 59, shutdown: 51)]
   expect limits_after(moved) == (2850, 10_000)
