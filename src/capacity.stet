@@ -160,6 +160,22 @@ pub fn Limits.learn(edit self, evidence: Evidence) {
   }
 }
 
+// A bank that was given enough to fill its rating, and then ran out, holds what it supplied.
+// Nothing that was known before stands in the way, whether it was right or wrong.
+pub fn is_measured_from_full(known: Limits, stored: Energy, draws: [Energy]) -> Bool {
+  require stored.least >= known.rated
+  require draws.sum(drawn => drawn.least) <= known.rated
+  claim result
+
+  var limits = known
+  limits.learn(:recharged(stored))
+  for drawn in draws { limits.learn(:survived(drawn)) }
+  limits.learn(:shut_down)
+  draws.sum(drawn => drawn.least) <= limits.at_least
+    and limits.at_most <= draws.sum(drawn => drawn.most)
+    and limits.doubt is none
+}
+
 fn Limits.survive(edit self, drawn: Energy) {
   proved = @least_missing + drawn.least
   if proved > @at_most {
