@@ -27,9 +27,14 @@ pub type Limits {
   most_missing: Joules,
   // Whether the bank was certainly full when it last stopped charging.
   was_full: Bool = false,
+  // Those two rely on the maximum. These rely only on the rating, in case the maximum is wrong.
+  most_missing_of_rating: Joules,
+  was_full_to_rating: Bool = false,
 }
   claim @at_least <= @at_most <= @rated
   claim @least_missing <= @most_missing <= @at_most
+  claim @most_missing <= @most_missing_of_rating <= @rated
+  claim @was_full or not @was_full_to_rating
 
 // Whether a bank that really has this capacity, and is this far from full, is within the limits.
 spec fn Limits.allows(self, capacity: Int, missing: Int) -> Bool {
@@ -63,7 +68,7 @@ pub fn Limits.new(rated: Joules) -> Limits {
     if 0 <= missing <= capacity <= rated { result.allows(capacity, missing) }
   }
 
-  Limits { rated, at_most: rated, most_missing: rated }
+  Limits { rated, at_most: rated, most_missing: rated, most_missing_of_rating: rated }
 }
 
 // What a used bank can be relied on for.
@@ -148,6 +153,29 @@ pub fn Limits.learn(edit self, evidence: Evidence) {
     @at_most >= old @most_missing and (old @was_full or @at_least == old @at_least)
   }
 
+  // It only counts as full after a recharge that made up for all that may have been missing.
+  claim if @was_full {
+    match evidence {
+      :recharged(stored) => stored.least >= old @most_missing
+      :survived(_) | :aged => old @was_full
+      else => false
+    }
+  }
+
+  // Once it outlasts its maximum, a recharge that would only have filled that is a partial one.
+  claim if @at_most > old @at_most and evidence is :survived(_) {
+    @most_missing == @most_missing_of_rating and (old @was_full_to_rating or not @was_full)
+  }
+
+  claim every capacity: Int, before: Int, after: Int {
+    if 0 <= before <= min(capacity, old @most_missing_of_rating)
+        and capacity <= @rated
+        and could_happen(evidence, capacity, before, after) {
+      after <= @most_missing_of_rating
+        and (if evidence is :recharged(_) and @was_full_to_rating { after == 0 })
+    }
+  }
+
   claim @rated == old @rated
 
   match evidence {
@@ -169,7 +197,14 @@ pub fn is_measured_from_full(known: Limits, stored: Energy, draws: [Energy]) -> 
 
   var limits = known
   limits.learn(:recharged(stored))
-  for drawn in draws { limits.learn(:survived(drawn)) }
+  for done, drawn in draws {
+    invariant limits.rated == known.rated and limits.was_full_to_rating
+    invariant limits.least_missing == draws[..done].sum(each => each.least) <= limits.at_least
+    invariant limits.most_missing_of_rating <= draws[..done].sum(each => each.most)
+
+    limits.learn(:survived(drawn))
+  }
+
   limits.learn(:shut_down)
   draws.sum(drawn => drawn.least) <= limits.at_least
     and limits.at_most <= draws.sum(drawn => drawn.most)
@@ -178,14 +213,18 @@ pub fn is_measured_from_full(known: Limits, stored: Energy, draws: [Energy]) -> 
 
 fn Limits.survive(edit self, drawn: Energy) {
   proved = @least_missing + drawn.least
+
+  // Nothing that a bank does can overrule its rating, so that's a doubt which a shutdown can't end.
+  if proved > @rated { @was_full_to_rating = false }
   if proved > @at_most {
     // The old maximum is in doubt, and so is the count of missing charge, which relied on it.
     @doubt = :outlasted
     @at_most = @rated
-    @most_missing = @rated
-    @was_full = false
+    @most_missing = @most_missing_of_rating
+    @was_full = @was_full_to_rating
   }
 
+  @most_missing_of_rating = min(@most_missing_of_rating + drawn.most, @rated)
   @most_missing = min(@most_missing + drawn.most, @at_most)
   @least_missing = min(proved, @rated)
   @at_least = max(@at_least, @least_missing)
@@ -204,23 +243,29 @@ fn Limits.shut_down(edit self) {
     // The bank may have faded, but its charger may equally have let it down.
     @doubt = :fell_short
     @most_missing = @at_most
+    @most_missing_of_rating = @rated
   } else {
     @at_most = @most_missing
   }
 
   @was_full = false
+  @was_full_to_rating = false
 }
 
 fn Limits.recharge(edit self, stored: Energy) {
   @least_missing = max(@least_missing - stored.most, 0)
   @most_missing = max(@most_missing - stored.least, 0)
   @was_full = @most_missing == 0
+  @most_missing_of_rating = max(@most_missing_of_rating - stored.least, 0)
+  @was_full_to_rating = @most_missing_of_rating == 0
 }
 
 fn Limits.lose_track(edit self) {
   @least_missing = 0
   @most_missing = @at_most
   @was_full = false
+  @most_missing_of_rating = @rated
+  @was_full_to_rating = false
 }
 
 fn Limits.take_test(edit self, measured: Energy) {
@@ -230,6 +275,7 @@ fn Limits.take_test(edit self, measured: Energy) {
     at_least: min(measured.least, @rated),
     at_most,
     most_missing: at_most,
+    most_missing_of_rating: @rated,
   }
 }
 

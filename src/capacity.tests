@@ -53,6 +53,14 @@ test "a bank that outlasts its maximum is in doubt until something settles it" {
   expect after(history + [:tested(exactly(70))]) == (70, 70, none)
 }
 
+test "a shutdown ends the doubt of the same cut only if the bank was full up to its rating" {
+  weak: List<Evidence> = [filled(), drew(20), :shut_down]
+  expect after(weak + [stored(20), drew(25), :shut_down]) == (25, 25, none)
+  expect after(weak + [:unwatched, stored(20), drew(25), :shut_down]) == (25, 100, :outlasted)
+  expect after(weak + [:unwatched, stored(60), drew(25), :shut_down]) == (25, 65, :outlasted)
+  expect after([filled(), drew(101), :shut_down]) == (100, 100, :outlasted)
+}
+
 test "no bank is credited with more than its rating" {
   expect after([filled(), drew(300)]) == (100, 100, :outlasted)
   expect after([:tested(exactly(120))]) == (100, 100, none)
