@@ -71,6 +71,21 @@ test "a load that changed while the site only seemed to be down isn't taken to b
   expect limits_after([rows, row(50 * hour, "A,load,100"), cut("A", 60, 69)]) == (855, 10_000)
 }
 
+test "a load that's read as the site comes back up counts from then on" {
+  rows = cut("A", 20, 30, shutdown: 22) + cut("A", 50, 60, shutdown: 51)
+  expect limits_after([rows, row(30 * hour, "A,load,2000")]) == (1900, 2100)
+}
+
+test "what the meter falls to as the site shuts down isn't its load" {
+  rows = cut("A", 20, 30, shutdown: 22) + cut("A", 50, 60, shutdown: 52)
+  expect limits_after([rows, row(22 * hour, "A,load,40"), row(30 * hour, "A,load,1000")])
+    == (1900, 2100)
+}
+
+test "a bank isn't credited with the time when its site drew nothing" {
+  expect limits_after([cut("A", 20, 29), row(21 * hour, "A,load,0")]) == (950, 10_000)
+}
+
 test "a second mains_off doesn't credit a flat bank with the rest of the cut" {
   rows = cut("A", 20, 31, shutdown: 21) + row(22 * hour, "A,mains_off")
   expect limits_after([rows]) == (0, 10_000)
