@@ -32,7 +32,7 @@ pub spec fn LoggedSite.has_power(self) -> Bool { @mains == true or @generator ==
 pub spec fn LoggedSite.supply(self) -> Supply {
   if @has_power() {
     if not @is_down and @charger is some(charger) { return :charging(charger) }
-  } else if @mains == false and @load is some(load) {
+  } else if @mains == false and @load is some(load) and load > 0 {
     return if @is_down { :down(load) } else { :battery(load) }
   }
 
@@ -59,9 +59,18 @@ pub spec fn LoggedSite.after(self, rows: [SiteEntry]) -> LoggedSite {
       unless_off(@generator, rows, :generator_on, :generator_off)
     },
     is_down: (@is_down or has(rows, :shutdown)) and not (mains_came_on or generator_came_on),
-    load: if @is_down { @load } else { last_load(rows) else @load },
+    load: @load_after(rows, mains_came_on or generator_came_on),
     charger: last_charger(rows) else @charger,
   }
+}
+
+// A reading is the load from then on, unless it was taken while the site was off. In the second when
+// the site goes down or comes up, one that's under a quarter of its last load was.
+spec fn LoggedSite.load_after(self, rows: [SiteEntry], power_came_on: Bool) -> Watts? {
+  reading = last_load(rows) else return @load
+  if @is_down and not power_came_on { return @load }
+  if (@is_down or has(rows, :shutdown)) and 4 * reading < (@load else 0) { return @load }
+  reading
 }
 
 // If a source has both of its rows in one second, it ends as it began.
@@ -81,7 +90,7 @@ spec fn unless_off(was_on: Bool?, rows: [SiteEntry], on: SiteEvent, off: SiteEve
 
 pub spec fn last_load(rows: [SiteEntry]) -> Watts? {
   last = rows.last() else return none
-  if last.event is :load(watts) and watts > 0 { watts } else { last_load(rows[..rows.size - 1]) }
+  if last.event is :load(watts) { watts } else { last_load(rows[..rows.size - 1]) }
 }
 
 pub spec fn last_charger(rows: [SiteEntry]) -> Watts? {

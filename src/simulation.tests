@@ -59,6 +59,7 @@ type RealSite {
   charger: Int = 2000,
   down_since: Int? = none,
   last_row: Int = 0,
+  last_reading: Int = 0,
   loss: F64 = 0.0,  // The chance that a mains or a generator row is lost.
   log: Text,
 }
@@ -95,14 +96,25 @@ fn RealSite.flicker(edit self, edit rng: Rng, now: Int) {
   }
 }
 
+// A meter gives one reading in a second at most.
+fn RealSite.read_meter(edit self, now: Int, watts: Int) {
+  @note(now, "load,{watts}")
+  @last_reading = now
+}
+
+fn RealSite.change_load(edit self, now: Int, watts: Int) {
+  @load = watts
+  @read_meter(now, watts)
+}
+
+// The meter goes on reading while the site is off. It may do so as the site goes down or comes up.
+fn RealSite.read_standby(edit self, edit rng: Rng, now: Int) {
+  if @last_reading != now and rng.chance(0.3) { @read_meter(now, 40 * rng.below(2)) }
+}
+
 fn RealSite.change(edit self, edit rng: Rng, now: Int) {
-  if rng.chance(0.3) {
-    if @down_since is none {
-      @load = 1000 * (1 + rng.below(2))
-      @note(now, "load,{@load}")
-    } else if @down_since != now {
-      @note(now, "load,40")  // The meter goes on reading while the site is off.
-    }
+  if @down_since is none and rng.chance(0.3) {
+    @change_load(now, if rng.chance(0.1) { 0 } else { 1000 * (1 + rng.below(2)) })
   }
 
   if rng.chance(0.1) {
@@ -120,11 +132,18 @@ fn RealSite.change(edit self, edit rng: Rng, now: Int) {
     @flip_generator(edit rng, now)
   }
 
-  if @has_power() { @down_since = none }
+  if @down_since is none { return }
+  if @has_power() {
+    @down_since = none
+    if @last_reading != now and rng.chance(0.3) { @change_load(now, 1000 * (1 + rng.below(2))) }
+  }
+
+  @read_standby(edit rng, now)
 }
 
-fn RealSite.shut_down(edit self, time: Int) {
+fn RealSite.shut_down(edit self, edit rng: Rng, time: Int) {
   @note(time, "shutdown")
+  @read_standby(edit rng, time)
   @down_since = time
 }
 
@@ -134,8 +153,8 @@ fn RealSite.recharge(self, edit bank: RealBank, percent: Int, seconds: Int) {
   bank.metered_since_full = if bank.offered_since_cut >= 2 * rated { 0 } else { none }
 }
 
-fn RealSite.discharge(edit self, edit bank: RealBank, percent: Int, now: Int, seconds: Int) {
-  per_tick = @load * tick * percent / 100
+fn RealSite.discharge(edit self, edit rng: Rng, edit bank: RealBank, now: Int, seconds: Int) {
+  per_tick = @load * tick * (95 + 5 * rng.below(3)) / 100
   is_enough = bank.charge >= per_tick * seconds / tick
   lasted = if is_enough {
     seconds
@@ -146,6 +165,7 @@ fn RealSite.discharge(edit self, edit bank: RealBank, percent: Int, now: Int, se
   bank.charge = max(bank.charge - per_tick * seconds / tick, 0)
   bank.offered_since_cut = 0
   bank.metered_since_full = bank.metered_since_full.map(joules => joules + @load * lasted)
+  if @load == 0 { bank.metered_since_full = none }  // The log can't tell that from a dead meter.
   if is_enough {
     if bank.tested_at < @last_row == now {
       bank.survived.push(Reading { time: now, joules: @load * seconds })
@@ -154,7 +174,7 @@ fn RealSite.discharge(edit self, edit bank: RealBank, percent: Int, now: Int, se
     return
   }
 
-  @shut_down(now + lasted)
+  @shut_down(edit rng, now + lasted)
   bank.survived.clear()
   if bank.metered_since_full is some(joules) {
     bank.measured.push(Reading { time: now + lasted, joules })
@@ -212,10 +232,10 @@ fn Region.wait(edit self, seconds: Int) {
       if site.has_power() {
         site.recharge(edit @banks[at], 50 + 25 * @rng.below(3), seconds)
       } else if site.down_since is none {
-        site.discharge(edit @banks[at], 95 + 5 * @rng.below(3), @now, seconds)
+        site.discharge(edit @rng, edit @banks[at], @now, seconds)
       }
-    } else if not site.has_power() and site.down_since is none {
-      site.shut_down(@now)
+    } else if not site.has_power() and site.down_since is none and site.load > 0 {
+      site.shut_down(edit @rng, @now)
     }
   }
 
