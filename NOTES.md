@@ -31,8 +31,8 @@ SPEC.md is a brief, so these were decided without the owner.
 
 ## Other rules
 **The log**
-- Rows with the same time happen in this order: readings, power going off, a shutdown, power coming
-  on. A bank is removed, then installed, then tested.
+- Rows with the same time happen in this order: power going off, a shutdown, power coming on.
+  A bank is removed, then installed, then tested.
 - A row that can't follow the ones before it, such as a second `mains_off`, means that one was lost.
   The time in question proves nothing, and isn't replayed. For a lost `generator_on`, it goes back
   to the site's last generator row or shutdown, since a generator can run on from cut to cut.
@@ -44,7 +44,9 @@ SPEC.md is a brief, so these were decided without the owner.
 - Nothing is learned before a site's first mains row, or without its load and charger readings.
 - A cut that's still going on counts only as far as the site's last row.
 - A shutdown that's missing from the log can't be noticed, unless the bank outlasts its maximum.
-- A load of 0, a load read while the site is down, and a repeated shutdown are ignored.
+- A load read while the site is down, and a repeated shutdown, are ignored. In the second when a site
+  shuts down or comes back up, a load counts unless it's under a quarter of the last one.
+- After a load of 0 at a site that's up, the load is unknown until the next reading.
 - A run is refused whole for a row that's over a day in the future, an unknown name, two different
   readings at one time, or a bank that's installed before it has left its last site.
 - Watts and watt-hours go up to a million.

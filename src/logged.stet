@@ -64,8 +64,8 @@ pub spec fn LoggedSite.after(self, rows: [SiteEntry]) -> LoggedSite {
   }
 }
 
-// A reading is the load from then on, unless it was taken while the site was off. In the second when
-// the site goes down or comes up, one that's under a quarter of its last load was.
+// A reading is the load from then on, unless it was taken while the site was off. In the second
+// when the site goes down or comes up, one that's under a quarter of its last load was.
 spec fn LoggedSite.load_after(self, rows: [SiteEntry], power_came_on: Bool) -> Watts? {
   reading = last_load(rows) else return @load
   if @is_down and not power_came_on { return @load }

@@ -89,6 +89,7 @@ type Builder {
   is_down: Bool = false,
   may_be_up: Bool = false,  // It has lost power again since it shut down, so it had some between.
   last_shutdown: Seconds = 0,
+  last_load: Watts? = none,  // Even if it's 0, or a gap has put it in question.
   last_load_change: Seconds = 0,
 }
 
@@ -196,11 +197,12 @@ spec fn Builder.agrees_with(self, site: LoggedSite) -> Bool {
     and site.generator is not none
     and @is_down == site.is_down
     and @timeline.charger == site.charger
-    and (@timeline.load is none or @timeline.load == site.load)
+    and @last_load == site.load
+    and (@timeline.load is none or @timeline.load == usable(site.load))
 }
 
 spec fn Builder.is_sure_of(self, site: LoggedSite) -> Bool {
-  @timeline.load == site.load and not @may_be_up and not (@is_down and site.has_power())
+  @timeline.load == usable(site.load) and not @may_be_up and not (@is_down and site.has_power())
 }
 
 fn has(instant: [SiteEntry], event: SiteEvent) -> Bool {
@@ -270,9 +272,15 @@ fn Builder.apply(edit self, now: Seconds, instant: [SiteEntry]) {
       and (added.supply is :ran_out or (added.supply is :unknown and not @timeline.gaps.is_empty()))
   }
 
-  @read_meters(now, instant)
   mains = @switch(@mains, has(instant, :mains_on), has(instant, :mains_off))
   generator = @switch(@generator, has(instant, :generator_on), has(instant, :generator_off))
+  is_turning = if @is_down {
+    mains is :came_on or generator is :came_on
+  } else {
+    has(instant, :shutdown)
+  }
+
+  @read_meters(now, instant, is_turning)
   (mains_since, generator_since) = (@mains.since, @generator.since)
   if mains is :went_off | :dipped { @switch_mains(now, false) }
   if generator is :went_off | :dipped { @switch_generator(now, false) }
@@ -285,25 +293,37 @@ fn Builder.apply(edit self, now: Seconds, instant: [SiteEntry]) {
   if generator is :dipped { @generator.since = generator_since }
 }
 
-fn Builder.read_meters(edit self, now: Seconds, instant: [SiteEntry]) {
+// `is_turning` says that the site goes down or comes back up in this instant.
+fn Builder.read_meters(edit self, now: Seconds, instant: [SiteEntry], is_turning: Bool) {
+  var load: Watts? = none
   for at, entry in instant {
     invariant @timeline.charger == (logged.last_charger(instant[..at]) else old @timeline.charger)
-    invariant if @is_down {
-      @timeline.load == old @timeline.load or (@may_be_up and @timeline.load is none)
-    } else {
-      @timeline.load == (logged.last_load(instant[..at]) else old @timeline.load)
-    }
+    invariant load == logged.last_load(instant[..at])
 
-    if entry.event is :load(watts) { @read_load(now, watts) }
+    if entry.event is :load(watts) { load = watts }
     if entry.event is :charger(watts) { @timeline.charger = watts }
+  }
+
+  if load is some(watts) { @read_load(now, watts, is_turning) }
+}
+
+// What a meter reads while the site is off isn't the site's load. As the site turns, only the size
+// of the reading shows which it is.
+fn Builder.read_load(edit self, now: Seconds, watts: Watts, is_turning: Bool) {
+  if @timeline.load == watts { return }
+  @last_load_change = now
+  was_running = if is_turning { watts * 4 >= (@last_load else 0) } else { not @is_down }
+  if was_running {
+    @last_load = watts
+    @timeline.load = usable(watts)
+  } else if @may_be_up {
+    @timeline.load = none
   }
 }
 
-// What a meter reads while the site is off isn't the site's load.
-fn Builder.read_load(edit self, now: Seconds, watts: Watts) {
-  if watts == 0 or @timeline.load == watts { return }
-  @last_load_change = now
-  if not @is_down { @timeline.load = watts } else if @may_be_up { @timeline.load = none }
+// A load of 0 may be a site that's switched off or a meter that has failed, so it proves nothing.
+fn usable(load: Watts?) -> Watts? {
+  if load == 0 { none } else { load }
 }
 
 fn Builder.switch_mains(edit self, now: Seconds, is_on: Bool) {
