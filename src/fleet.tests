@@ -61,6 +61,11 @@ test "a generator whose start was lost may have run through earlier cuts, back t
   expect limits_after([cut("A", 12, 15, shutdown: 14), rows]) == (1900, 2100)
 }
 
+test "a generator that died without a generator_off doesn't hide the cuts that follow" {
+  died = cut("A", 20, 30, shutdown: 25) + row(21 * hour, "A,generator_on")
+  expect limits_after([died, cut("A", 50, 60, shutdown: 52)]) == (1900, 2100)
+}
+
 test "a load that changed while the site only seemed to be down isn't taken to be the old one" {
   // The mains came back at hour 22, and the load fell.
   rows = row(20 * hour, "A,mains_off")
