@@ -122,3 +122,18 @@ test "any entries give stretches with no break between them" (steps: List<(Bool,
 
   expect reached == now
 }
+
+test "whatever rows came before a shutdown, the cut after it is read as a cut" (
+  steps: List<(Bool, SiteEvent)>,
+) {
+  var now = 0, rest = List<(Seconds, SiteEvent)>()
+  for (is_later, event) in steps {
+    if is_later { now += 1 }
+    rest.push((now, event))
+  }
+
+  next: List<SiteEvent> = [:shutdown, :mains_on, :load(7), :mains_off, :shutdown, :mains_on]
+  for at, event in next { rest.push((now + 1 + at, event)) }
+  expect site(rest).between(now + 4, now + 6).map(stretch => stretch.supply)
+    == [:battery(7), :ran_out, :down(7)]
+}
