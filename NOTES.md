@@ -36,6 +36,7 @@ SPEC.md is a brief, so these were decided without the owner.
 - A row that can't follow the ones before it, such as a second `mains_off`, means that one was lost.
   The time in question proves nothing, and isn't replayed. For a lost `generator_on`, it goes back
   to the site's last generator row or shutdown, since a generator can run on from cut to cut.
+- A shutdown shows that the generator has stopped, even if it has no `generator_off`.
 - If the load changed in the time in question, it's unknown until the next reading.
 - A lost row can go unnoticed until the next for that source of power, and two in a row for good.
   So a lost `mains_on` can make a minimum too high until the next cut.

@@ -55,6 +55,8 @@ pub spec fn LoggedSite.after(self, rows: [SiteEntry]) -> LoggedSite {
     mains: if mains_came_on { true } else { unless_off(@mains, rows, :mains_on, :mains_off) },
     generator: if generator_came_on {
       true
+    } else if has(rows, :shutdown) and not @is_down {
+      false
     } else {
       unless_off(@generator, rows, :generator_on, :generator_off)
     },

@@ -363,6 +363,9 @@ fn Builder.shut_down(edit self, now: Seconds) {
   if @has_power() {
     since = min(@mains.on_since() else now, @generator.on_since() else now)
     @note_gap(since, now, :powered_shutdown)
+
+    // The mains will soon have another row, but a generator that has died may never send one.
+    if @generator.is_on == true { @generator = Source { is_on: false, since: now } }
   } else if @supply() is :battery(_) {
     @timeline.stretches.push(Stretch { start: now, end: now, supply: :ran_out })
   }

@@ -84,7 +84,7 @@ test "a gap leaves the load alone unless it changed in the time in question" {
 
 test "a shutdown with the power on says nothing about the bank" {
   timeline = site([(1, :mains_off), (2, :generator_on), (5, :shutdown), (9, :mains_on)])
-  expect shown(timeline.stretches) == "0-1 charging(9), 1-2 battery(7), 2-5 unknown, 5-9 unknown"
+  expect shown(timeline.stretches) == "0-1 charging(9), 1-2 battery(7), 2-5 unknown, 5-9 down(7)"
   expect timeline.gaps == [Gap { time: 5, fault: :powered_shutdown }]
 }
 
