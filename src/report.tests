@@ -54,3 +54,26 @@ test "a plan whose search was cut short says so" {
   expect planned(fleet, request, plan.make(fleet, request)).contains("a better one may exist")
     == (weak_sites > 12)
 }
+
+fn plan_text(fleet: Fleet, days: Size = 30) -> Text {
+  request = Request { new_banks: 1, new_capacity: units.joules(9000), days }
+  planned(fleet, request, plan.make(fleet, request))
+}
+
+test "a plan names the sites whose recent cuts it couldn't replay" {
+  fleet = fleet_of("A, B,A C, D,", "", [
+    row(0, "A,mains_on") + cut("A", 20, 25, shutdown: 20) + row(30 * hour, "A,load,1000"),
+    commission("B") + cut("B", 90, 91),
+    row(0, "C,load,1000") + row(0, "C,generator_on") + row(hour, "C,generator_off"),
+    row(2 * hour, "C,generator_on") + row(0, "D,mains_on") + row(hour, "D,load,1000"),
+  ])
+
+  expect plan_text(fleet).contains("""
+    Sites whose cuts weren't all replayed
+    Site  Relays for  Until             Why
+    A              1  1970-01-02 02:00  its load was unknown
+    C              0  1970-01-01 03:00  it had no mains row yet
+
+    """)
+  expect not plan_text(fleet, days: 2).contains("weren't all replayed")
+}
