@@ -77,3 +77,34 @@ test "a plan names the sites whose recent cuts it couldn't replay" {
     """)
   expect not plan_text(fleet, days: 2).contains("weren't all replayed")
 }
+
+table Logged    | cells: Str {
+  mains_off     | "mains_off"
+  mains_on      | "mains_on"
+  generator_off | "generator_off"
+  generator_on  | "generator_on"
+  shutdown      | "shutdown"
+  load          | "load,1000"
+  no_load       | "load,0"
+  charger       | "charger,2000"
+}
+
+test "a site with no bank loses every hour when it had no power, or else the plan says so" (
+  hours: List<Logged>,
+) {
+  var has_mains = false, has_generator = false, unpowered = 0, rows = List<Text>()
+  for at, logged in hours {
+    if at > 0 and not (has_mains or has_generator) { unpowered += hour }
+    if logged is :mains_on | :mains_off { has_mains = logged is :mains_on }
+    if logged is :generator_on | :generator_off { has_generator = logged is :generator_on }
+    rows.push(row(at * hour, "A,{logged.cells}"))
+  }
+
+  fleet = fleet_of("A,", "", rows)
+  request = Request { new_banks: 0, new_capacity: 0, days: hours.size + 1 }
+  made = plan.make(fleet, request)
+  text = planned(fleet, request, made)
+  expect text.contains("That leaves out")
+    or text.contains("weren't all replayed")
+    or made.lost_before == unpowered
+}
