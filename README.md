@@ -48,7 +48,8 @@ Zaria  B01     570 to 9,600              18  cuts have proved under half of its 
 - **`plan`** replays the log's last 30 days, or `--days`, and changes nothing. A bank in service is
   counted at its maximum, and a used bank that's moved at its minimum. Each saving is on top of
   those above it, which is why Maigana saves more than Soba: it's no use until Soba is fixed.
-  "At stake" is what more would be lost if the bank holds only its minimum.
+  "At stake" is what more would be lost if the bank holds only its minimum. A cut can't be
+  replayed without the site's load, or before its first mains row, so the plan names any such sites.
 
 It exits with 1 if it refuses the input, with 2 for a wrong option or a file that it can't use, and
 with 3 if output was lost. Every run goes through the whole remembered log. For 3,000 sites and
@@ -65,7 +66,7 @@ All are CSV with a header, and numbers are whole.
 
 | Event | Meaning |
 |-|-|
-| `mains_off`, `mains_on` | The grid failed or came back. Begin a site's log with one of them. |
+| `mains_off`, `mains_on` | The grid failed or came back. Begin a site's log with one of them, or `mains_off` if it has no grid. |
 | `generator_on`, `generator_off` | The generator took the load, or stopped. |
 | `shutdown` | The batteries ran out. The site is down until it has power again. |
 | `load` | From now on, the site draws `value` watts. |

@@ -91,8 +91,21 @@ pub fn planned(fleet: Fleet, request: Request, plan: Plan) -> Text {
     text += "That leaves out {gaps.with_noun("gap", "gaps")} in the log.\n"
   }
 
-  text += replacements(fleet, request, plan) + reuses(fleet, plan)
+  text += unread_cuts(fleet, plan) + replacements(fleet, request, plan) + reuses(fleet, plan)
   text + spares(fleet, plan) + inspections(fleet, plan)
+}
+
+fn unread_cuts(fleet: Fleet, plan: Plan) -> Text {
+  var rows = List<List<Text>>()
+  for at, tower in fleet.network.towers {
+    if fleet.timelines[tower.name].last_unread_cut is some(cut) and cut.until > plan.start {
+      behind = fleet.network.count_behind(at)
+      rows.push([tower.name, "{behind}", format_time(cut.until), cut.lack.message])
+    }
+  }
+
+  header: List<Text> = ["Site", "Relays for", "Until", "Why"]
+  section("Sites whose cuts weren't all replayed", header, "lr", rows.sorted())
 }
 
 fn replacements(fleet: Fleet, request: Request, plan: Plan) -> Text {

@@ -42,9 +42,18 @@ pub table Fault    | message: Str {
 
 pub data Gap { time: Seconds, fault: Fault }
 
+pub table Lack | message: Str {
+  mains_row    | "it had no mains row yet"
+  load         | "its load was unknown"
+}
+
+// A time with no power, which is unknown for want of something that the log never gave.
+pub data UnreadCut { until: Seconds, lack: Lack }
+
 pub type Timeline {
   pub readonly stretches: List<Stretch> = [],
   pub readonly gaps: List<Gap> = [],
+  pub readonly last_unread_cut: UnreadCut? = none,
   pub readonly load: Watts? = none,  // The latest readings.
   pub readonly charger: Watts? = none,
 }
@@ -186,6 +195,10 @@ pub fn build(entries: [SiteEntry]) -> Timeline {
       supply: builder.supply(),
     })
 
+    if builder.lack() is some(lack) {
+      builder.timeline.last_unread_cut = UnreadCut { until: next.time, lack }
+    }
+
     (first, now) = (end, next.time)
   }
 }
@@ -231,6 +244,12 @@ fn Builder.supply(self) -> Supply {
   if @mains.is_on is none { return :unknown }
   load = @timeline.load else return :unknown
   if @is_down { :down(load) } else { :battery(load) }
+}
+
+// What keeps the present cut from being read, if there's a cut and anything does.
+fn Builder.lack(self) -> Lack? {
+  if @has_power() or @supply() is not :unknown { return none }
+  if @mains.is_on is none { :mains_row } else { :load }
 }
 
 // Takes the rows of one instant, in the order in which they could have happened.
