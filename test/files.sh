@@ -2,14 +2,16 @@
 # Checks that a log takes about as much work in thousands of files as it does in one.
 set -eu
 
-# Each of 30 sites has a cut in every hour of 336 days.
+# In every hour of 336 days, each of 30 sites has a cut, and a bank is tested.
 awk 'BEGIN {
   print "site,via" > "sites.csv"
+  print "bank,rated_wh\nb,9600" > "banks.csv"
   print "time,site,event,value,bank" > "log.csv"
   for (site = 0; site < 30; site++) print "s" site "," > "sites.csv"
   for (hour = 0; hour < 336 * 24; hour++) {
     day = int(hour / 24)
     time = sprintf("2021-%02d-%02d %02d", 1 + day / 28, 1 + day % 28, hour % 24)
+    print time ":00,,test," 9000 - day ",b" > "log.csv"
     for (site = 0; site < 30; site++) {
       print time ":10,s" site ",mains_off,," > "log.csv"
       print time ":40,s" site ",mains_on,," > "log.csv"
@@ -33,7 +35,7 @@ split_log() {
 # Prints the milliseconds that a first `learn` spends computing, which a busy machine adds little to.
 work() {
   rm -f batteries.memory
-  (set -e; "$PROGRAM" learn --sites sites.csv "$@" > out; times > spent)
+  (set -e; "$PROGRAM" learn --sites sites.csv --banks banks.csv "$@" > out; times > spent)
   awk -F '[ms]' 'NR == 2 { print int(60000 * $1 + 1000 * $2) }' spent
 }
 
@@ -49,5 +51,8 @@ expect_as_quick() {
   fi
 }
 
-split_log hours 60
+split_log hours 61
 expect_as_quick hours/*
+expect_as_quick $(ls -r hours/*)
+expect_as_quick hours/* log.csv hours/*
+expect_as_quick $(printf -- '--forget=%s ' hours/*) log.csv
