@@ -109,7 +109,8 @@ pub fn Log.forget(edit self, other: Log) {
   }
 
   @sites.retain((_, entries) => not entries.is_empty())
-  @banks.retain(entry => not other.banks.has(entry))
+  wrong_banks = Set.of(other.banks)
+  @banks.retain(entry => not wrong_banks.has(entry))
 }
 
 fn order_site_entries(edit entries: List<SiteEntry>) {
@@ -149,23 +150,35 @@ pub fn Log.check_readings(self) {
 data Row { time: Text, site: Name?, event: Text, value: Watts?, bank: Name? }
 Row is csv.Csv
 
-// A file's entries, in the order in which they were read.
-data Rows { sites: Map<Name, List<SiteEntry>> = Map(), banks: List<BankEntry> = [] }
+// The entries of any number of files, in the order in which they were read. They're only sorted
+// once they're all here, since doing that after each file would take time in the square of their
+// number.
+pub type Rows { sites: Map<Name, List<SiteEntry>> = Map(), banks: List<BankEntry> = [] }
+
+pub fn Rows.new() -> Rows { Rows {} }
 
 // Reads a CSV file of events. A time after `latest` is refused, since one mistyped year would make
 // every real cut look old.
-pub fn parse(text: Str, latest: Int) -> Log {
-  var rows = Rows {}
+pub fn Rows.read(edit self, text: Str, latest: Int) {
   input.each_row<Row>(text, ["value", "bank"], row => {
     time = input.parse_time(row.time)
       else fail Refusal { reason: "expected a time such as 2026-12-01 14:05, not \"{row.time}\"" }
     if time > latest { fail Refusal { reason: "{row.time} is in the future" } }
-    rows.push(time, row)
+    @push(time, row)
   })
+}
 
-  for _, edit entries in rows.sites { order_site_entries(edit entries) }
-  order_bank_entries(edit rows.banks)
-  Log { sites: take rows.sites, banks: take rows.banks }
+pub fn Rows.into_log(take self) -> Log {
+  for _, edit entries in @sites { order_site_entries(edit entries) }
+  order_bank_entries(edit @banks)
+  Log { sites: take @sites, banks: take @banks }
+}
+
+// The log in one file.
+pub fn parse(text: Str, latest: Int) -> Log {
+  var rows = Rows.new()
+  rows.read(text, latest)
+  rows.into_log()
 }
 
 fn Rows.push(edit self, time: Seconds, row: Row) {

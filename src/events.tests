@@ -58,9 +58,11 @@ table Sample | cells: Str {
 
 type Minute = Int where 0 <= it <= 2
 
-fn sample_log(samples: [(Minute, Sample)]) -> Log {
-  log_of(samples.map(((minute, sample)) => "1970-01-01 01:0{minute},{sample.cells}\n").join(""))
+fn lines(samples: [(Minute, Sample)]) -> Text {
+  samples.map(((minute, sample)) => "1970-01-01 01:0{minute},{sample.cells}\n").join("")
 }
+
+fn sample_log(samples: [(Minute, Sample)]) -> Log { log_of(lines(samples)) }
 
 test "neither the order of rows, nor their split into files, nor reading one twice matters" (
   first: List<(Minute, Sample)>,
@@ -70,6 +72,13 @@ test "neither the order of rows, nor their split into files, nor reading one twi
   log.add(sample_log(first))
   log.add(sample_log(second))
   expect log == sample_log(first + second)
+
+  var rows = Rows.new()
+  for samples in [second.reversed(), first, second] {
+    rows.read(header + lines(samples), 1_000_000)
+  }
+
+  expect rows.into_log() == log
 }
 
 test "forgetting rows leaves the log as if they had never been read" (

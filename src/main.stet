@@ -2,7 +2,7 @@
 import cli
 import io
 import system
-import ./events { Log }
+import ./events { Log, Rows }
 import ./fleet { Fleet }
 import ./input { Refusal }
 import ./memory { News }
@@ -48,9 +48,9 @@ fn read_file<T: Owned>(file: cli.File, parse: fn(Str) -> T fails Refusal) -> T {
 
 fn read_logs(files: [cli.File]) -> Log {
   latest = (Clock.now() + clock_slack).seconds()
-  var log = Log.new()
-  for file in files { log.add(read_file(file, text => events.parse(text, latest))) }
-  log
+  var rows = Rows.new()
+  for file in files { read_file(file, text => rows.read(text, latest)) }
+  rows.into_log()
 }
 
 fn read_news(logs: [cli.File], options: Learn) -> News {
