@@ -8,11 +8,26 @@ SPEC.md is a brief, so these were decided without the owner.
 - **Do some towers matter more?** Here a lost minute is worth the same at every tower.
 - **How good are the meters and chargers?** A real load or capacity is taken to be 95% to 105% of
   its reading, and a bank to store between half and all of what its charger offers. If a charger
-  does worse than the log says, a sound bank will look weak.
+  does worse than the log says, a sound bank will look weak: with a dead charger, one that had just
+  supplied 8,000 Wh is shown as 15 to 18, and isn't in doubt.
 - **How long does a proved minimum last?** Batteries age, so it counts for 180 days. A maximum
   doesn't lapse. Nothing is taken off for fading within those days, so the plan can move a used bank
   that no longer holds its minimum (rule 3). If banks fade fast, the period should be shorter.
 - **What do the logs look like?** No vendor's format was given, so the program reads its own CSV.
+  - *Can a shutdown go unlogged?* The bank is then credited with the whole cut, with no warning.
+  - *Does the grid bounce within one timestamp?* Equal rows count once, so on, off and on again in
+    one minute of a log that's kept to the minute acts like a lost `mains_on`. Seconds would help.
+  - *What does a meter read at a site that's off?* Here it's under a quarter of the site's load.
+- **Should a cut count before it has ended?** Here it counts up to the site's last row. So a lost
+  `mains_on` gives too high a minimum until the next cut, and a site that shut down days ago and has
+  been silent since loses no minutes in the plan. The alternatives are to credit only finished cuts,
+  and to take a silent site to be down until now.
+- **Is a test's time its start or its end?** Here it may be either, so no recharge counts until the
+  site's next row. If a bank tests at 8,000 Wh, has a week of mains with no rows and then dies in an
+  hour, that cut changes nothing and nothing flags it. If it's the end, that cut could measure it.
+- **Should used banks be placed together with the new ones?** Here new ones go first, as that choice
+  can be made exactly. It can spend a new bank where a used one would do: in a trial with two sites,
+  the plan left 249 minutes lost, and swapping its two banks would have left none.
 
 ## Rules that must always hold
 1. A cut that my batteries survived proves a minimum, and only that. It never lowers their maximum.

@@ -53,7 +53,8 @@ Zaria  B01     570 to 9,600              18  cuts have proved under half of its 
 
 It exits with 1 if it refuses the input, with 2 for a wrong option or a file that it can't use, and
 with 3 if output was lost. Every run goes through the whole remembered log. For 3,000 sites and
-two years of cuts, that takes up to 12 seconds and 3 GB.
+two years of cuts, that takes up to 12 seconds and 3 GB. A plan for over a thousand new banks, or for
+a whole year, can take twice as long.
 
 ## The files
 All are CSV with a header, and numbers are whole.
@@ -79,7 +80,8 @@ NOTES.md has the assumptions about meters, chargers and aging, and what's made o
 ## What the limits promise
 While the log is right, a bank holds **no more than its maximum now**. Its **minimum is something
 that it held 180 days ago**, or at its last test if that's later. So a bank that hasn't faded since
-then is between its limits.
+then is between its limits. "Now" is the time of the log's last row. If the log is only kept to the
+minute, a limit can be out by what the site draws in a minute for each cut that it rests on.
 
 A bank that has faded may now hold less than its minimum, by as much as it has lost. If it proved
 8 kWh five months ago and has since halved, it's still shown with that minimum, and the plan may
@@ -101,6 +103,9 @@ given. They're about runs that give an answer.
   test or 180 days. Nothing else but a test raises a minimum.
 - No shutdown, however little the bank had recharged, takes its maximum below its real capacity,
   so long as the log is right. Unless it was known to be full, its minimum stays too.
+- If one spell of charging was enough to fill a bank's rating, and the bank then runs out, that cut
+  sets both limits and ends any doubt, whatever was known before. One that outlasts its rating is
+  the exception.
 - A site's time is read as its rows say, or else as unknown. If its log begins with a mains row and
   has no gap, every second is read as they say.
 
@@ -124,13 +129,15 @@ given. They're about runs that give an answer.
 **Only tested:**
 - That a lost mains or generator row is noticed, and then misleads no limit, in a simulated region.
   NOTES.md says which losses can't be noticed, and then the promise doesn't hold.
-- That a shutdown in the log is noticed, and that one from full brings the maximum down to within 5%
-  of what the meter read.
+- That a shutdown in the log is noticed, and that one from full is found to be so, and brings the
+  maximum down to within 5% of what the meter read.
 - Reading the CSV files, and that a log is refused only when it should be.
 - How much of a cut a site would be down for in a replay, against a count that steps through the
   days. Also which days are replayed, and that a bank in service is counted at its maximum.
-- That no other choice of sites saves more, against trying them all on small networks. If a route
-  has too many weak sites to try every choice, which takes more than 12, the plan says so.
+- That the plan says so whenever it leaves out part of a cut, up to the site's last row.
+- That no other choice of sites for the new banks saves more, against trying them all on small
+  networks. If a route has too many weak sites to try every choice, which takes more than 12, the
+  plan says so. New and used banks together may not be placed as well as they could be.
 - Which used banks go where, the advice on tests, and all the printed reports, which round the
   limits outward.
 - That repeated or reordered logs change nothing, and that the memory survives a crash, a power
