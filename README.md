@@ -103,9 +103,9 @@ given. They're about runs that give an answer.
   test or 180 days. Nothing else but a test raises a minimum.
 - No shutdown, however little the bank had recharged, takes its maximum below its real capacity,
   so long as the log is right. Unless it was known to be full, its minimum stays too.
-- If one spell of charging was enough to fill a bank's rating, and the bank then runs out, that cut
-  sets both limits and ends any doubt, whatever was known before. One that outlasts its rating is
-  the exception.
+- Once a spell of charging is found to have been enough to fill a bank's rating, a shutdown in the
+  next cut sets both limits and ends any doubt, whatever was known before. A bank that outlasts its
+  rating is the exception.
 - A site's time is read as its rows say, or else as unknown. If its log begins with a mains row and
   has no gap, every second is read as they say.
 

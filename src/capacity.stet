@@ -167,6 +167,7 @@ pub fn Limits.learn(edit self, evidence: Evidence) {
     @most_missing == @most_missing_of_rating and (old @was_full_to_rating or not @was_full)
   }
 
+  // What it falls back on then is true of any bank within its rating.
   claim every capacity: Int, before: Int, after: Int {
     if 0 <= before <= min(capacity, old @most_missing_of_rating)
         and capacity <= @rated
@@ -189,7 +190,8 @@ pub fn Limits.learn(edit self, evidence: Evidence) {
 }
 
 // A bank that was given enough to fill its rating, and then ran out, holds what it supplied.
-// Nothing that was known before stands in the way, whether it was right or wrong.
+// Nothing that was known before stands in the way, whether it was right or wrong. Nothing calls
+// this, which is here for its claim.
 pub fn is_measured_from_full(known: Limits, stored: Energy, draws: [Energy]) -> Bool {
   require stored.least >= known.rated
   require draws.sum(drawn => drawn.least) <= known.rated

@@ -47,7 +47,7 @@ pub table Lack | message: Str {
   load         | "its load was unknown"
 }
 
-// A time with no power, which is unknown for want of something that the log never gave.
+// A time with no power, which is unknown for want of a mains row or a usable load.
 pub data UnreadCut { until: Seconds, lack: Lack }
 
 pub type Timeline {
