@@ -186,3 +186,65 @@ test "a damaged log is read or refused" (position: u16, new_byte: u8?) with scen
     expect if damaged.utf8() is none { code == 2 } else { code is 0 | 1 }
   })
 }
+
+// Rows that fit a bank, and put its site on the mains with this load.
+fn opening(site: Str, bank: Str, load: Int = 1000) -> Text {
+  ["install,,{bank}", "load,{load},", "charger,3000,", "mains_on,,"]
+    .map(cells => "2026-12-01 00:00,{site},{cells}\n")
+    .join("")
+}
+
+const learn_region = "learn --sites sites --banks banks log"
+
+// Runs a test's commands on a machine that has these files, and has learned nothing. The sites and
+// the banks have spaces between them, and each bank is rated at 9,600 Wh.
+fn with_region(sites: Str, banks: Str, rows: Str, scene: fn()) {
+  scenarios.run(main, autostart: false, () => {
+    write_file("sites", "site,via\n{sites.replace(" ", "\n")}")
+    write_file("banks", "bank,rated_wh\n{banks.replace(" ", ",9600\n")},9600")
+    write_file("log", "{header}{rows}")
+    scene()
+  })
+}
+
+test "a site that's still down loses service until the log ends" with scenarios {
+  rows = opening("Soba", "B1") + opening("Giwa", "B2") + opening("Kudan", "B3") + """
+    2026-12-02 00:00,Soba,mains_off,,
+    2026-12-02 02:00,Soba,shutdown,,
+    2026-12-02 00:00,Kudan,mains_off,,
+    2026-12-02 05:00,Kudan,load,1000,
+    2026-12-05 00:00,Giwa,load,1000,
+    """
+
+  with_region("Soba, Giwa,Soba Kudan,", "B1 B2 B3", rows, () => {
+    expect output(learn_region) == """
+      Added 17 new rows.
+
+      Limits that changed
+      Bank  Site     Was (Wh)        Now (Wh)
+      B1    Soba   0 to 9,600  1,900 to 2,100
+      B3    Kudan  0 to 9,600  4,750 to 9,600
+      """
+    expect output("plan --new 1 --size 9600") == """
+      Replayed the cuts from 2026-11-05 00:00 to 2026-12-05 00:00.
+      Tower-minutes lost: 8,388 with today's banks, and 7,488 with this plan.
+
+      Sites that are still down
+      Site  Relays for  Since
+      Soba           1  2026-12-02 02:00
+
+      Fit new 9,600 Wh banks, in this order
+      Rank  Site  Relays for  Take out      Holds (Wh)  Saves (min)
+         1  Soba           1  B1        1,900 to 2,100          900
+
+      Left in the store
+      Bank      Holds (Wh)  Could serve
+      B1    1,900 to 2,100  nowhere that's proved
+
+      Sites that need a proper test
+      Site   Bank      Holds (Wh)  At stake (min)  Why
+      Kudan  B3    4,750 to 9,600              15  cuts have proved under half of its rating
+      Giwa   B2        0 to 9,600               0  cuts have proved under half of its rating
+      """
+  })
+}
