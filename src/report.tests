@@ -108,3 +108,78 @@ test "a site with no bank loses every hour when it had no power, or else the pla
     or text.contains("weren't all replayed")
     or made.lost_before == unpowered
 }
+
+type Step = mains | generator | shutdown | reading
+
+// A site with no bank, which sends a row at most once a day.
+type DailySite {
+  name: Text,
+  has_mains: Bool = true,
+  has_generator: Bool = false,
+  down_since: Int? = none,
+  last_row: Int = 0,
+  unpowered: Set<Int> = Set(),
+}
+
+fn DailySite.has_power(self) -> Bool { @has_mains or @has_generator }
+
+// Returns the day's row.
+fn DailySite.live(edit self, day: Int, step: Step) -> Text {
+  if step is :mains { @has_mains = not @has_mains }
+  if step is :generator { @has_generator = not @has_generator }
+  if @has_power() { @down_since = none }
+  if step is :shutdown and not @has_power() { @down_since = @down_since else day }
+  @last_row = day
+  event = match step {
+    :mains => if @has_mains { "mains_on" } else { "mains_off" }
+    :generator => if @has_generator { "generator_on" } else { "generator_off" }
+    :shutdown if not @has_power() => "shutdown"
+    else => "load,1000"
+  }
+
+  row(day * 24 * hour, "{@name},{event}")
+}
+
+fn DailySite.is_known_dark(self, day: Int) -> Bool {
+  @unpowered.has(day) and (day < @last_row or @down_since is not none)
+}
+
+type Days = Int where 1 <= it <= 20
+
+test "a silent site loses service only if it's down, and a tower behind it counts once" (
+  steps: List<(Bool, Step)>,
+  days: Days,
+) {
+  var sites = ["Relay", "Behind"].map(name => DailySite { name })
+  var rows = sites.map(site => commission(site.name))
+  for at, (is_behind, step) in steps {
+    rows.push(sites[Int(is_behind)].live(at + 1, step))
+    for edit site in sites {
+      if not site.has_power() { _ = site.unpowered.add(at + 1) }
+    }
+  }
+
+  end = steps.size + 1
+  fleet = fleet_of("Relay, Behind,Relay", "x,1", rows + [row(end * 24 * hour, ",test,1,x")])
+  request = Request { new_banks: 0, new_capacity: 0, days }
+  made = plan.make(fleet, request)
+  var lost_days = 0
+  for day in end - days..end {
+    lost_days += if sites[0].is_known_dark(day) { 2 } else { Int(sites[1].is_known_dark(day)) }
+  }
+
+  expect made.lost_before == lost_days * 24 * hour
+
+  listed = sites.reversed().filter_map(site => {
+    since = format_time(units.Seconds((try site.down_since) * 24 * hour))
+    "{site.name} {Int(site.name == "Relay")} {since}"
+  })
+
+  expect table_rows(planned(fleet, request, made), "Sites that are still down") == listed
+}
+
+// The rows of the table with this title, with one space between their cells.
+fn table_rows(text: Str, title: Str) -> List<Text> {
+  (_, some(rest)) = text.cut_text("\n{title}\n") else return []
+  rest.cut_text("\n\n").0.lines()[1..].map(line => line.words().list().join(" "))
+}
