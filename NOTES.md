@@ -18,10 +18,9 @@ SPEC.md is a brief, so these were decided without the owner.
   - *Does the grid bounce within one timestamp?* Equal rows count once, so on, off and on again in
     one minute of a log that's kept to the minute acts like a lost `mains_on`. Seconds would help.
   - *What does a meter read at a site that's off?* Here it's under a quarter of the site's load.
-- **Should a cut count before it has ended?** Here it counts up to the site's last row. So a lost
-  `mains_on` gives too high a minimum until the next cut, and a site that shut down days ago and has
-  been silent since loses no minutes in the plan. The alternatives are to credit only finished cuts,
-  and to take a silent site to be down until now.
+- **Should a site that's still down lose minutes if its `mains_off` was lost?** Its shutdown then
+  came while the log says that it had power, so the log has no cut to replay. Here it's listed as
+  still down, and the time is left out as a gap, as it would be once the mains came back.
 - **Is a test's time its start or its end?** Here it may be either, so no recharge counts until the
   site's next row. If a bank tests at 8,000 Wh, has a week of mains with no rows and then dies in an
   hour, that cut changes nothing and nothing flags it. If it's the end, that cut could measure it.
@@ -38,11 +37,13 @@ SPEC.md is a brief, so these were decided without the owner.
    has lost. This takes it that no bank gains capacity, or holds more than its rating.
 4. Each bank is at one site at a time, in the log and in the plan. No moment of a cut is credited to
    two banks.
-5. A tower's lost minutes count once, even when several of its relays fail together.
+5. A tower's lost minutes count once, even when several of its relays fail together, or it and its
+   relay are both still down.
 6. The plan uses no more new banks than I have, and puts them where they save the most. It counts a
    used bank for no more than it has proved.
 7. Reading a log twice or out of order changes nothing, and a run that fails loses nothing that was
    remembered.
+8. A site's silence never adds to what its bank has proved.
 
 ## Other rules
 **The log**
@@ -58,7 +59,8 @@ SPEC.md is a brief, so these were decided without the owner.
 - A site that shut down proves nothing more until power comes on, even if it goes off again first.
 - Power going off and on in one instant doesn't bring up a site that's down, or show that it was on.
 - Nothing is learned before a site's first mains row, or without its load and charger readings.
-- A cut that's still going on counts only as far as the site's last row.
+- A cut that's still going on counts only as far as the site's last row. But if the site is still
+  down, the plan replays it up to the whole log's last row, at the load that it last drew.
 - A shutdown that's missing from the log can't be noticed, unless the bank outlasts its maximum.
 - A load read while the site is down, and a repeated shutdown, are ignored. In the second when a site
   shuts down or comes back up, a load counts unless it's under a quarter of the last one.

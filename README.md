@@ -50,6 +50,8 @@ Zaria  B01     570 to 9,600              18  cuts have proved under half of its 
   those above it, which is why Maigana saves more than Soba: it's no use until Soba is fixed.
   "At stake" is what more would be lost if the bank holds only its minimum. A cut can't be
   replayed without the site's load, or before its first mains row, so the plan names any such sites.
+  Its first table lists the sites that have shut down and had no power since, however long ago.
+  Their cuts are replayed up to the log's last row, and any other only to its own site's last row.
 
 It exits with 1 if it refuses the input, with 2 for a wrong option or a file that it can't use, and
 with 3 if output was lost. Every run goes through the whole remembered log. For 3,000 sites and
@@ -107,7 +109,7 @@ given. They're about runs that give an answer.
   next cut sets both limits and ends any doubt, whatever was known before. A bank that outlasts its
   rating is the exception.
 - A site's time is read as its rows say, or else as unknown. If its log begins with a mains row and
-  has no gap, every second is read as they say.
+  has no gap, every second is read as they say. It's taken to be still down just if they leave it so.
 
 **Proved of where banks are:**
 - A bank's stays never overlap, and nor do two banks' stays at one site. Each second at a site
@@ -133,8 +135,9 @@ given. They're about runs that give an answer.
   maximum down to within 5% of what the meter read.
 - Reading the CSV files, and that a log is refused only when it should be.
 - How much of a cut a site would be down for in a replay, against a count that steps through the
-  days. Also which days are replayed, and that a bank in service is counted at its maximum.
-- That the plan says so whenever it leaves out part of a cut, up to the site's last row.
+  days. Also which days are replayed, that a site that's still down is replayed to the log's end,
+  and that a bank in service is counted at its maximum.
+- That the plan says so whenever it leaves out part of a cut.
 - That no other choice of sites for the new banks saves more, against trying them all on small
   networks. If a route has too many weak sites to try every choice, which takes more than 12, the
   plan says so. New and used banks together may not be placed as well as they could be.

@@ -96,6 +96,12 @@ test "a second mains_off doesn't credit a flat bank with the rest of the cut" {
   expect limits_after([rows]) == (0, 10_000)
 }
 
+test "a site's silence adds nothing to what its bank has proved" {
+  last = each("load,1000", "shutdown")
+  rows = row(20 * hour, "A,mains_off") + row(22 * hour, "A,{last}")
+  expect limits_after([rows, row(99 * hour, "B,load,1000")]) == limits_after([rows])
+}
+
 test "a bank at a site has to be listed, and so has the site" {
   still_there = Refusal { reason: "x is still at A, so both have to be listed" }
   expect fleet_of("A,", "", [install(0, "A", "x")]) fails still_there

@@ -72,7 +72,7 @@ pub type Replay {
 // Replays the log from `start`. `assumed` picks a capacity from within a bank's limits.
 pub fn Replay.new(fleet: Fleet, start: Seconds, assumed: fn(Limits) -> Joules) -> Replay {
   towers = fleet.network.towers
-  stretches = towers.map(tower => fleet.timelines[tower.name].between(start, units.end_of_time))
+  stretches = towers.map(tower => fleet.timelines[tower.name].to_replay(start, fleet.now))
   capacities: List<Joules> = towers.map(tower => {
     if fleet.placement.bank_at(tower.name) is some(bank) { assumed(fleet.limits[bank]) } else { 0 }
   })

@@ -79,26 +79,38 @@ fn endurance(fleet: Fleet, bank: Name, limits: Limits) -> Text? {
 }
 
 pub fn planned(fleet: Fleet, request: Request, plan: Plan) -> Text {
-  if fleet.timelines.all((_, site) => site.stretches.is_empty()) {
-    return "There are no cuts to replay yet.\n{inspections(fleet, plan)}"
+  if fleet.timelines.all((_, site) => site.is_empty(fleet.now)) {
+    return "There are no cuts to replay yet.\n{still_down(fleet)}{inspections(fleet, plan)}"
   }
 
   var text = "Replayed the cuts from {format_time(plan.start)} to {format_time(fleet.now)}.\n"
   text += "Tower-minutes lost: {minutes(plan.lost_before)} with today's banks, "
   text += "and {minutes(plan.lost_after)} with this plan.\n"
-  gaps = fleet.timelines.map((_, site) => site.gaps.count(gap => gap.time > plan.start)).sum()
+  gaps = fleet.timelines.map((_, site) => site.count_gaps_after(plan.start)).sum()
   if gaps > 0 {
     text += "That leaves out {gaps.with_noun("gap", "gaps")} in the log.\n"
   }
 
-  text += unread_cuts(fleet, plan) + replacements(fleet, request, plan) + reuses(fleet, plan)
+  text += still_down(fleet) + unread_cuts(fleet, plan)
+  text += replacements(fleet, request, plan) + reuses(fleet, plan)
   text + spares(fleet, plan) + inspections(fleet, plan)
+}
+
+fn still_down(fleet: Fleet) -> Text {
+  var rows = List<List<Text>>()
+  for at, tower in fleet.network.towers {
+    if fleet.timelines[tower.name].outage is some(outage) {
+      rows.push([tower.name, "{fleet.network.count_behind(at)}", format_time(outage.since)])
+    }
+  }
+
+  section("Sites that are still down", ["Site", "Relays for", "Since"], "lr", rows.sorted())
 }
 
 fn unread_cuts(fleet: Fleet, plan: Plan) -> Text {
   var rows = List<List<Text>>()
   for at, tower in fleet.network.towers {
-    if fleet.timelines[tower.name].last_unread_cut is some(cut) and cut.until > plan.start {
+    if fleet.timelines[tower.name].unread_cut(fleet.now) is some(cut) and cut.until > plan.start {
       behind = fleet.network.count_behind(at)
       rows.push([tower.name, "{behind}", format_time(cut.until), cut.lack.message])
     }

@@ -183,3 +183,23 @@ fn table_rows(text: Str, title: Str) -> List<Text> {
   (_, some(rest)) = text.cut_text("\n{title}\n") else return []
   rest.cut_text("\n\n").0.lines()[1..].map(line => line.words().list().join(" "))
 }
+
+test "a site that's still down is listed even if its cut can't be replayed, and the plan says so" {
+  fleet = fleet_of("A, B, C,", "", [
+    row(0, "A,mains_off") + row(hour, "A,shutdown"),
+    commission("B") + row(2 * hour, "B,shutdown"),
+    commission("C") + row(95 * hour, "C,load,1000"),
+  ])
+
+  text = plan_text(fleet, days: each(1, 30))
+  expect table_rows(text, "Sites that are still down")
+    == ["A 0 1970-01-01 02:00", "B 0 1970-01-01 03:00"]
+  expect table_rows(text, "Sites whose cuts weren't all replayed")
+    == ["A 0 1970-01-05 00:00 its load was unknown"]
+  expect text.contains("lost: 0 with today's") and text.contains("That leaves out 1 gap")
+}
+
+test "a site whose only row is a shutdown is listed, unless it's been dropped from the sites" {
+  fleet = fleet_of("A,", "", [row(0, "A,shutdown"), row(each(0, hour), "Gone,shutdown")])
+  expect table_rows(plan_text(fleet), "Sites that are still down") == ["A 0 1970-01-01 01:00"]
+}

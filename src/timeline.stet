@@ -50,10 +50,14 @@ pub table Lack | message: Str {
 // A time with no power, which is unknown for want of a mains row or a usable load.
 pub data UnreadCut { until: Seconds, lack: Lack }
 
+// A site has shut down, and had no power since. The supply and the lack are as of its last row.
+pub data Outage { since: Seconds, supply: Supply, lack: Lack? }
+
 pub type Timeline {
   pub readonly stretches: List<Stretch> = [],
   pub readonly gaps: List<Gap> = [],
-  pub readonly last_unread_cut: UnreadCut? = none,
+  last_unread_cut: UnreadCut? = none,
+  pub readonly outage: Outage? = none,
   pub readonly load: Watts? = none,  // The latest readings.
   pub readonly charger: Watts? = none,
 }
@@ -84,6 +88,46 @@ pub fn Timeline.between(self, from: Seconds, to: Seconds) -> List<Stretch> {
   rest[..rest.partition_point(stretch => stretch.start < to)].filter_map(
     stretch => stretch.within(from, to)
   )
+}
+
+// The time from the site's last row until `now`, if it's still down. That's only ever replayed. It
+// isn't one of the stretches, so a bank can't learn from it.
+fn Timeline.silence(self, now: Seconds) -> Stretch? {
+  outage = try @outage
+  start = @stretches.last()?.end else outage.since
+  if start < now { Stretch { start, end: now, supply: outage.supply } } else { none }
+}
+
+pub fn Timeline.is_empty(self, now: Seconds) -> Bool {
+  @stretches.is_empty() and @silence(now) is none
+}
+
+// What a replay goes through, for a log that ends `now`.
+pub fn Timeline.to_replay(self, start: Seconds, now: Seconds) -> List<Stretch> {
+  claim are_in_order(result)
+
+  var parts = @between(start, units.end_of_time)
+  if @silence(now)?.within(start, now) is some(part) { parts.push(part) }
+  parts
+}
+
+// The latest cut that can't be replayed, for a log that ends `now`.
+pub fn Timeline.unread_cut(self, now: Seconds) -> UnreadCut? {
+  if @silence(now) is not none and @outage?.lack is some(lack) {
+    return UnreadCut { until: now, lack }
+  }
+
+  @last_unread_cut
+}
+
+pub fn Timeline.count_gaps_after(self, start: Seconds) -> Int {
+  @gaps.count(gap => gap.time > start or @is_still_in(gap))
+}
+
+// Whether the gap runs on to the end of the log: the site is still down, though it has the mains.
+fn Timeline.is_still_in(self, gap: Gap) -> Bool {
+  gap.fault is :powered_shutdown
+    and @outage == Outage { since: gap.time, supply: :unknown, lack: none }
 }
 
 data Source { is_on: Bool?, since: Seconds }
@@ -150,6 +194,15 @@ pub fn build(entries: [SiteEntry]) -> Timeline {
     spans(result.stretches, entries[0].time, entries[entries.size - 1].time)
   }
 
+  // It has an outage just if its rows leave it down, and that's replayed as they say or not at all.
+  claim if entries.last() is some(last) {
+    site = logged.site_at(entries, last.time)
+    (result.outage is not none) == site.is_down
+      and if result.outage is some(outage) {
+        outage.supply is :unknown or outage.supply == site.supply()
+      }
+  }
+
   var now = entries.first()?.time else return Timeline {}
   var builder = Builder {
     mains: Source { is_on: none, since: now },
@@ -187,7 +240,7 @@ pub fn build(entries: [SiteEntry]) -> Timeline {
     proof logged.are_together(entries, first, end, now)
     builder.apply(now, entries[first..end])
     prove builder.agrees_with(logged.site_at(entries, now))
-    next = entries.get(end) else return take builder.timeline
+    next = entries.get(end) else return builder.finish()
     proof logged.stays_the_same(entries, now, next.time - 1)
     builder.timeline.stretches.push(Stretch {
       start: now,
@@ -201,6 +254,16 @@ pub fn build(entries: [SiteEntry]) -> Timeline {
 
     (first, now) = (end, next.time)
   }
+}
+
+fn Builder.finish(take self) -> Timeline {
+  @timeline.outage = if @is_down {
+    Outage { since: @last_shutdown, supply: @supply(), lack: @lack() }
+  } else {
+    none
+  }
+
+  take @timeline
 }
 
 // A gap can make the builder forget the load, but it changes nothing else that it believes.
