@@ -248,3 +248,21 @@ test "a site that's still down loses service until the log ends" with scenarios 
       """
   })
 }
+
+test "a load that's written as 1,200 is refused" with scenarios {
+  rows = """
+    2026-12-01 00:00,Soba,install,,B1
+    2026-12-01 00:00,Soba,load,1,200
+    2026-12-01 00:00,Soba,charger,3000,
+    2026-12-01 00:00,Soba,mains_on,,
+    2026-12-02 00:00,Soba,mains_off,,
+    2026-12-02 05:00,Soba,shutdown,,
+    2026-12-02 06:00,Soba,mains_on,,
+    """
+
+  with_region("Soba,", "B1", rows, () => {
+    expect run_command(learn_region)
+      == refused("log: line 3: load can't have a bank, but has \"200\" after its value")
+    expect read_file_bytes("batteries.memory") is none
+  })
+}
