@@ -89,3 +89,28 @@ test "forgetting rows leaves the log as if they had never been read" (
   log.forget(sample_log(wrong))
   expect log == sample_log(rows.filter(row => not wrong.has(row)))
 }
+
+table Valued | cells: Str  | bank: Str {
+  load       | "A,load"    | ""
+  charger    | "A,charger" | ""
+  tested     | ",test"     | "B1"
+}
+
+test "a number with commas in it is read whole, or else its line is refused" (
+  kind: Valued,
+  value: Watts,
+  has_last_cell: Bool,
+) {
+  text = "1970-01-01 01:00,{kind.cells},{value.with_commas()}"
+  log = log_of(if has_last_cell { "{text},{kind.bank}" } else { text }) catch e {
+    expect e.reason.contains("line 2") and (value >= 1000 or not has_last_cell)
+    return
+  }
+
+  // A test's last digits can pass for the name of a bank here. That name is refused later.
+  expect match kind {
+    :load => log.sites["A"][0].event == :load(value)
+    :charger => log.sites["A"][0].event == :charger(value)
+    :tested => log.banks[0].event == :tested(value) or log.banks[0].bank != kind.bank
+  }
+}
