@@ -67,6 +67,8 @@ SPEC.md is a brief, so these were decided without the owner.
 - After a load of 0 at a site that's up, the load is unknown until the next reading.
 - A run is refused whole for a row that's over a day in the future, an unknown name, two different
   readings at one time, or a bank that's installed before it has left its last site.
+- It's also refused if a `load` or `charger` row has anything in its bank cell, even in a file for
+  `--forget`. So a `load,1,200` that's remembered as 1 W is forgotten as `load,1,`.
 - Watts and watt-hours go up to a million.
 - `--sites` and `--banks` replace the remembered lists. To scrap a bank, log its `remove` and leave
   it off the list. A bank and its site both stay listed while it's there.

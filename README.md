@@ -59,7 +59,7 @@ two years of cuts, that takes up to 12 seconds and 3 GB. A plan for over a thous
 a whole year, can take twice as long.
 
 ## The files
-All are CSV with a header, and numbers are whole.
+All are CSV with a header, and numbers are whole, with no commas.
 
 - **Sites** has `site` and `via`, the site that relays for it. That's blank for one with its own link.
 - **Banks** has `bank` and `rated_wh`, its usable capacity when new. All the strings at a site count

@@ -201,8 +201,8 @@ fn Row.bank_event(self) -> BankEvent? {
 
 fn Row.site_event(self) -> SiteEvent {
   match @event {
-    "load" => :load(@needed_value())
-    "charger" => :charger(@needed_value())
+    "load" => :load(@reading())
+    "charger" => :charger(@reading())
     "mains_off" => :mains_off
     "generator_off" => :generator_off
     "shutdown" => :shutdown
@@ -210,6 +210,15 @@ fn Row.site_event(self) -> SiteEvent {
     "generator_on" => :generator_on
     else => fail Refusal { reason: "there's no event called \"{@event}\"" }
   }
+}
+
+// A number that's written as 1,200 spills into the bank cell, and would otherwise be read as 1.
+fn Row.reading(self) -> Watts {
+  if @bank is some(cell) {
+    fail Refusal { reason: "{@event} can't have a bank, but has \"{cell}\" after its value" }
+  }
+
+  @needed_value()
 }
 
 fn Row.needed_site(self) -> Name { @site else fail @lacks("site") }

@@ -37,6 +37,12 @@ test "a bad row is refused with its line" {
   expect refusal("1970-01-01 01:00,A,load,{each("-1", "1000001", "x")},").contains("line 2")
 }
 
+test "only a reading is refused for naming a bank, and a blank cell names none" {
+  expect refusal("1970-01-01 01:00,A,charger,5,B1")
+    == "line 2: charger can't have a bank, but has \"B1\" after its value"
+  expect refusal("1970-01-01 01:00,A,{each("load,5, ", "shutdown,,B1")}") == "accepted"
+}
+
 test "readings that disagree are refused, and a repeated one isn't" {
   expect refusal("1970-01-01 01:00,A,load,5,\n1970-01-01 01:00,A,load,5,") == "accepted"
   expect refusal("1970-01-01 01:00,A,load,5,\n1970-01-01 01:00,A,load,6,")
