@@ -266,3 +266,44 @@ test "a load that's written as 1,200 is refused" with scenarios {
     expect read_file_bytes("batteries.memory") is none
   })
 }
+
+// Soba's bank is tested a week before its cut. The other two prove 7,600 Wh and then last a minute,
+// and Kudan's is tested after that.
+fn tested_and_collapsed() -> Text {
+  opening("Soba", "B1") + opening("Giwa", "B2") + opening("Kudan", "B3") + """
+    2026-12-02 00:00,,test,8000,B1
+    2026-12-02 00:00,Giwa,mains_off,,
+    2026-12-02 08:00,Giwa,shutdown,,
+    2026-12-02 09:00,Giwa,mains_on,,
+    2026-12-04 00:00,Giwa,mains_off,,
+    2026-12-04 00:01,Giwa,shutdown,,
+    2026-12-04 03:00,Giwa,mains_on,,
+    2026-12-06 00:00,Giwa,mains_off,,
+    2026-12-06 00:01,Giwa,shutdown,,
+    2026-12-06 02:00,Giwa,mains_on,,
+    2026-12-02 00:00,Kudan,mains_off,,
+    2026-12-02 08:00,Kudan,shutdown,,
+    2026-12-02 09:00,Kudan,mains_on,,
+    2026-12-04 00:00,Kudan,mains_off,,
+    2026-12-04 00:01,Kudan,shutdown,,
+    2026-12-04 03:00,Kudan,mains_on,,
+    2026-12-07 00:00,,test,8000,B3
+    2026-12-09 00:00,Soba,mains_off,,
+    2026-12-09 05:00,Soba,shutdown,,
+    2026-12-09 08:00,Soba,mains_on,,
+    """
+}
+
+test "the first cut after a test measures the bank" with scenarios {
+  with_region("Soba, Giwa, Kudan,", "B1 B2 B3", tested_and_collapsed(), () => {
+    expect output(learn_region) == """
+      Added 32 new rows.
+
+      Limits that changed
+      Bank  Site     Was (Wh)        Now (Wh)
+      B1    Soba   0 to 9,600  4,750 to 5,250
+      B2    Giwa   0 to 9,600        15 to 18
+      B3    Kudan  0 to 9,600  7,600 to 8,400
+      """
+  })
+}
