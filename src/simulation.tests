@@ -149,7 +149,7 @@ fn RealSite.shut_down(edit self, edit rng: Rng, time: Int) {
 
 fn RealSite.recharge(self, edit bank: RealBank, percent: Int, seconds: Int) {
   bank.charge = min(bank.charge + @charger * seconds * percent / 100, bank.capacity())
-  if bank.tested_at < @last_row { bank.offered_since_cut += @charger * seconds }
+  bank.offered_since_cut += @charger * seconds
   bank.metered_since_full = if bank.offered_since_cut >= 2 * rated { 0 } else { none }
 }
 
@@ -167,7 +167,7 @@ fn RealSite.discharge(edit self, edit rng: Rng, edit bank: RealBank, now: Int, s
   bank.metered_since_full = bank.metered_since_full.map(joules => joules + @load * lasted)
   if @load == 0 { bank.metered_since_full = none }  // The log can't tell that from a dead meter.
   if is_enough {
-    if bank.tested_at < @last_row == now {
+    if @last_row == now or bank.tested_at == now {
       bank.survived.push(Reading { time: now, joules: @load * seconds })
     }
 
