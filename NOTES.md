@@ -21,9 +21,6 @@ SPEC.md is a brief, so these were decided without the owner.
 - **Should a site that's still down lose minutes if its `mains_off` was lost?** Its shutdown then
   came while the log says that it had power, so the log has no cut to replay. Here it's listed as
   still down, and the time is left out as a gap, as it would be once the mains came back.
-- **Is a test's time its start or its end?** Here it may be either, so no recharge counts until the
-  site's next row. If a bank tests at 8,000 Wh, has a week of mains with no rows and then dies in an
-  hour, that cut changes nothing and nothing flags it. If it's the end, that cut could measure it.
 - **Should used banks be placed together with the new ones?** Here new ones go first, as that choice
   can be made exactly. It can spend a new bank where a used one would do: in a trial with two sites,
   the plan left 249 minutes lost, and swapping its two banks would have left none.
@@ -77,7 +74,8 @@ SPEC.md is a brief, so these were decided without the owner.
 - "Now" is the time of the log's last row, for the 180 days and for the replay.
 - No bank is credited with more than its rating, and none is taken to be full when it's fitted.
 - A test, or a shutdown from full, overrules older evidence that disagrees.
-- After a test, a bank's charge is unknown, and is followed again from its site's next row.
+- A test's time is its end. The bank's charge is unknown then, and is followed from that moment.
+  A shutdown in the same second comes before the test.
 - A bank is in doubt if it outlasts its maximum, which then goes back to its rating, or if it falls
   short of its minimum after a partial recharge. A test, a shutdown from full or 180 days ends that.
 - A shutdown at the moment when a bank is fitted or pulled isn't held against it.

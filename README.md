@@ -75,7 +75,7 @@ All are CSV with a header, and numbers are whole, with no commas.
 | `load` | From now on, the site draws `value` watts. |
 | `charger` | From now on, the charger offers the bank `value` watts. |
 | `install`, `remove` | `bank` was fitted or taken out. Fitting one sends the old one to the store. |
-| `test` | A proper test found that `bank` holds `value` Wh. It needs no site. |
+| `test` | A proper test found that `bank` holds `value` Wh. Its time is when it ended, and it needs no site. |
 
 NOTES.md has the assumptions about meters, chargers and aging, and what's made of a lost row.
 
@@ -101,8 +101,9 @@ given. They're about runs that give an answer.
     half to all of what it's offered until it's full, and it's empty at a shutdown. src/logged.stet
     says how rows are read, and src/real.stet what a bank is taken to do.
 - A cut that a bank survived never lowers its maximum, and raises its minimum. Up to its rating,
-  that's at least 95% of what the meter read between any two rows of the cut, until a shutdown, a
-  test or 180 days. Nothing else but a test raises a minimum.
+  that's at least 95% of what the meter read between any two rows of the cut, or from a test to
+  the next row, until a shutdown, a later test or 180 days.
+  Nothing else but a test raises a minimum, so a site's silence never does.
 - No shutdown, however little the bank had recharged, takes its maximum below its real capacity,
   so long as the log is right. Unless it was known to be full, its minimum stays too.
 - Once a spell of charging is found to have been enough to fill a bank's rating, a shutdown in the

@@ -119,8 +119,8 @@ spec fn is_logged(stay: Stay, bank: Name, log: Log) -> Bool {
   }
 }
 
-// Whether the minimum is at least what each survived stretch drew, unless that has lapsed, or the
-// bank has since shut down or been tested.
+// Whether the minimum is at least what each survived stretch drew from the bank's last test on,
+// unless that has lapsed, or the bank has since shut down.
 spec fn credits_cuts(
   limits: Limits,
   timelines: Map<Name, Timeline>,
@@ -131,16 +131,14 @@ spec fn credits_cuts(
 ) -> Bool {
   opaque
 
+  since = Seconds(real.last_test(log.banks, bank))
   every cut: Finding {
     if cut.evidence is some(:survived(drawn))
-        and (any stay in stays { shows(timelines, stay, cut) })
+        and (any stay in stays { shows(timelines, stay, since, cut) })
         and cut.start > lapse(now)
-        and (every entry in log.banks {
-          if entry.bank == bank and entry.event is :tested(_) { entry.time < cut.start }
-        })
         and (every later: Finding {
           if later.evidence is some(:shut_down) and later.start >= cut.start {
-            every stay in stays { not shows(timelines, stay, later) }
+            every stay in stays { not shows(timelines, stay, since, later) }
           }
         }) {
       limits.at_least >= min(drawn.least, limits.rated)
@@ -155,7 +153,9 @@ fn Fleet.limits_of(self, bank: Name, rated: Joules, stays: [Stay], log: Log) -> 
   claim result.rated == rated and real.limits_are_true(result, log, bank, @now)
   claim credits_cuts(result, @timelines, stays, log, bank, @now)
 
-  found = @evidence(bank, stays, log)
+  test = last_test(log.banks, bank)
+  found = @evidence(stays, test)
+  spec since = test?.start else 0
 
   // Every finding is true, and none is about the future.
   prove every finding in found { finding.end <= @now }
@@ -166,70 +166,81 @@ fn Fleet.limits_of(self, bank: Name, rated: Joules, stays: [Stay], log: Log) -> 
   } by {
     prove every stay in stays {
       every finding in found {
-        if shows(@timelines, stay, finding) { finding.is_true_of(life) }
+        if shows(@timelines, stay, since, finding) { finding.is_true_of(life) }
       }
     } by {
-      shown_is_true(self, stay, life, rated, bank, log)
+      shown_is_true(self, stay, since, life, rated, bank, log)
     }
   }
 
-  // The minimum starts afresh when it lapses, and at each test.
+  // The minimum starts afresh when it lapses, and at the last test.
   prove found.has(Finding.at(lapse(@now), :aged))
-  prove every entry in log.banks {
-    if entry.bank == bank and entry.event is :tested(capacity) {
-      found.has(Finding.at(entry.time, :tested(units.measured(capacity))))
-    }
-  }
+  prove if test is some(finding) { found.has(finding) }
 
   findings.limits_from(rated, found)
 }
 
-// All that happened to a bank, in order, wherever it was.
-fn Fleet.evidence(self, bank: Name, stays: [Stay], log: Log) -> List<Finding> {
+// A bank's last test and all that has happened to it since, in order, wherever it was. A test
+// overrules everything before it, and its time is when it ended.
+fn Fleet.evidence(self, stays: [Stay], test: Finding?) -> List<Finding> {
   proved require placement.follow_each_other(stays)
-  claim findings.are_in_order(result)
+  proved require if test is some(finding) { is_point(finding) }
+  claim findings.are_in_order(result) and tests_win_ties(result)
 
-  // It has all that the bank's stays and tests show, and nothing else.
+  // It has all that the test and the bank's stays show, and nothing else.
   claim every finding: Finding {
     result.has(finding)
       == (finding == Finding.at(lapse(@now), :aged)
-        or (any stay in stays { shows(@timelines, stay, finding) })
-        or (any entry in log.banks { is_test(entry, bank, finding) }))
+        or finding == test
+        or any stay in stays { shows(@timelines, stay, test?.start else 0, finding) })
   }
 
+  // The sort keeps these two ahead of a stretch that begins at the same time.
   var found: List<Finding> = [Finding.at(lapse(@now), :aged)]
+  if test is some(finding) { found.push(finding) }
+  since = test?.start else 0
   for done, stay in stays {
+    invariant tests_win_ties(found)
     invariant done == stays.size
       or every finding in found { is_point(finding) or finding.end <= stays[done].from }
 
     invariant every finding: Finding {
       found.has(finding)
         == (finding == Finding.at(lapse(@now), :aged)
-          or any earlier in stays[..done] { shows(@timelines, earlier, finding) })
+          or finding == test
+          or any earlier in stays[..done] { shows(@timelines, earlier, since, finding) })
     }
 
-    found.append(@evidence_from(stay))
-  }
-
-  spec from_stays = found
-  for done, entry in log.banks {
-    invariant every finding: Finding {
-      found.has(finding)
-        == (from_stays.has(finding)
-          or any earlier in log.banks[..done] { is_test(earlier, bank, finding) })
-    }
-
-    if entry.event is :tested(capacity) and entry.bank == bank {
-      found.push(Finding.at(entry.time, :tested(units.measured(capacity))))
-    }
+    found.append(@evidence_from(stay, since))
   }
 
   in_order(found)
 }
 
+fn last_test(entries: [BankEntry], bank: Name) -> Finding? {
+  claim (result?.start else 0) == real.last_test(entries, bank)
+  claim if result is some(test) {
+    any entry in entries { is_test(entry, bank, test) }
+  }
+
+  var test: Finding? = none
+  for done, entry in entries {
+    invariant (test?.start else 0) == real.last_test(entries[..done], bank)
+    invariant if test is some(found) {
+      any earlier in entries { is_test(earlier, bank, found) }
+    }
+
+    if entry.event is :tested(capacity) and entry.bank == bank {
+      test = Finding.at(entry.time, :tested(units.measured(capacity)))
+    }
+  }
+
+  test
+}
+
 fn in_order(take found: List<Finding>) -> List<Finding> {
-  proved require never_overlap(found)
-  claim findings.are_in_order(result)
+  proved require never_overlap(found) and tests_win_ties(found)
+  claim findings.are_in_order(result) and tests_win_ties(result)
   claim every finding: Finding { result.has(finding) == (old found).has(finding) }
 
   found.sort_by_int(finding => finding.start)
@@ -239,21 +250,29 @@ fn in_order(take found: List<Finding>) -> List<Finding> {
 // The time before which a minimum is too old to rely on.
 fn lapse(now: Seconds) -> Seconds { max(now - minimum_lasts_days * seconds_per_day, 0) }
 
-fn Fleet.evidence_from(self, stay: Stay) -> List<Finding> {
+fn Fleet.evidence_from(self, stay: Stay, since: Seconds) -> List<Finding> {
   proved require not stay.ends_by(stay.from - 1)
-  claim never_overlap(result)
+  claim never_overlap(result) and every finding in result { not finding.starts_afresh() }
   claim every finding in result { stay.from <= finding.start and finding.end <= stay.end() }
-  claim every finding: Finding { result.has(finding) == shows(@timelines, stay, finding) }
+  claim every finding: Finding {
+    result.has(finding) == shows(@timelines, stay, since, finding)
+  }
 
   var found: List<Finding> = [Finding.at(stay.from, :unwatched)]
   site = @timelines.get(stay.site) else return found
-  found + site.between(stay.from, stay.end()).map(stretch => evidence_of(stretch))
+  found + site.between(max(stay.from, since), stay.end()).map(stretch => evidence_of(stretch))
 }
 
-spec fn shows(timelines: Map<Name, Timeline>, stay: Stay, finding: Finding) -> Bool {
+spec fn shows(
+  timelines: Map<Name, Timeline>,
+  stay: Stay,
+  since: Seconds,
+  finding: Finding,
+) -> Bool {
   finding == Finding.at(stay.from, :unwatched)
     or (timelines.get(stay.site) is some(site) and any stretch in site.stretches {
-      stretch.within(stay.from, stay.end()) is some(part) and finding == evidence_of(part)
+      stretch.within(max(stay.from, since), stay.end()) is some(part)
+        and finding == evidence_of(part)
     })
 }
 
@@ -268,6 +287,17 @@ spec fn never_overlap(found: [Finding]) -> Bool {
   every i in 0..found.size {
     every j in 0..i {
       is_point(found[i]) or is_point(found[j]) or found[j].end <= found[i].start
+    }
+  }
+}
+
+// A test comes before a stretch that begins as it ends, or it would overrule that too.
+spec fn tests_win_ties(found: [Finding]) -> Bool {
+  every i in 0..found.size {
+    every j in 0..i {
+      if found[i].evidence is some(:tested(_)) and found[j].follows_charge() {
+        found[j].start < found[i].start
+      }
     }
   }
 }

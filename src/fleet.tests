@@ -47,6 +47,23 @@ test "a test replaces what the cuts before it showed" {
     == (5700, 6300)
 }
 
+test "a bank's charge is unknown when its test ends, and is followed from then" {
+  expect limits_after([row(20 * hour, ",test,6000,x"), cut("A", 21, 30, shutdown: 22)])
+    == (5700, 6300)
+  expect limits_after([row(each(0, 13) * hour, ",test,6000,x"), cut("A", 23, 30, shutdown: 24)])
+    == (950, 1050)
+}
+
+test "only the part of a cut that follows a test counts" {
+  expect limits_after([cut("A", 20, 29), row(22 * hour, ",test,4000,x")]) == (6650, 10_000)
+  expect limits_after([cut("A", 20, 29), row(26 * hour, ",test,4000,x")]) == (3800, 4200)
+}
+
+test "a shutdown in the second when a test ends comes before it" {
+  expect limits_after([cut("A", 20, 30, shutdown: 22), row(22 * hour, ",test,6000,x")])
+    == (5700, 6300)
+}
+
 test "a minimum lapses after 180 days, and a later cut can prove another" {
   weak = cut("A", 20, 30, shutdown: 23)
   expect limits_after([weak, row((20 + 180 * 24) * hour, "A,load,1000")]) == (2850, 3150)

@@ -38,17 +38,18 @@ pub spec fn could_follow(supply: Supply, seconds: Int, before: State, after: Sta
 }
 
 // Whether the log is right about this bank: about its tests, and about each second that it spent at
-// a site, up to that site's last row.
+// a site, from its last test up to that site's last row. A test may leave it with any charge.
 pub spec fn Life.bears_out(self, log: Log, bank: Name) -> Bool {
+  tested = last_test(log.banks, bank)
   (every entry in log.banks {
     if entry.bank == bank and entry.event is :tested(reading) {
       95 * 3600 * reading <= 100 * @at(entry.time).capacity <= 105 * 3600 * reading
     }
   })
     and every site, entries in log.sites {
-      every second in 0..=(entries.last()?.time else -1) {
+      every second in tested..=(entries.last()?.time else -1) {
         if logged_bank(log.banks, site, second) == bank {
-          was_there = logged_bank(log.banks, site, second - 1) == bank
+          was_there = second > tested and logged_bank(log.banks, site, second - 1) == bank
           @bears_out_second(entries, second, was_there)
         }
       }

@@ -2,18 +2,29 @@
 part of fleet
 
 // If the log is right about a bank, so is all that one of its stays shows.
-proof fn shown_is_true(fleet: Fleet, stay: Stay, life: Life, rated: Joules, bank: Name, log: Log) {
+proof fn shown_is_true(
+  fleet: Fleet,
+  stay: Stay,
+  since: Seconds,
+  life: Life,
+  rated: Joules,
+  bank: Name,
+  log: Log,
+) {
+  require since == real.last_test(log.banks, bank)
   require follow_log(fleet.timelines, log) and is_logged(stay, bank, log)
   require life.only_fades(rated) and life.bears_out(log, bank)
   claim every finding: Finding {
-    if shows(fleet.timelines, stay, finding) { finding.is_true_of(life) }
+    if shows(fleet.timelines, stay, since, finding) { finding.is_true_of(life) }
   }
 
   if fleet.timelines.get(stay.site) is some(site) and log.sites.get(stay.site) is some(entries) {
     prove every stretch in site.stretches {
-      if stretch.within(stay.from, stay.end()) is some(part) { evidence_of(part).is_true_of(life) }
+      if stretch.within(max(stay.from, since), stay.end()) is some(part) {
+        evidence_of(part).is_true_of(life)
+      }
     } by {
-      part_is_true(stretch, stay, entries, life, rated, bank, log)
+      part_is_true(stretch, stay, since, entries, life, rated, bank, log)
     }
   }
 }
@@ -22,21 +33,23 @@ proof fn shown_is_true(fleet: Fleet, stay: Stay, life: Life, rated: Joules, bank
 proof fn part_is_true(
   stretch: Stretch,
   stay: Stay,
+  since: Seconds,
   entries: List<SiteEntry>,
   life: Life,
   rated: Joules,
   bank: Name,
   log: Log,
 ) {
+  require since == real.last_test(log.banks, bank)
   require log.sites.get(stay.site) == entries and is_logged(stay, bank, log)
   require stretch.supply is :unknown or timeline.is_as_logged(stretch, entries)
   require entries.last() is some(last) and stretch.end <= last.time
   require life.only_fades(rated) and life.bears_out(log, bank)
-  claim if stretch.within(stay.from, stay.end()) is some(part) {
+  claim if stretch.within(max(stay.from, since), stay.end()) is some(part) {
     evidence_of(part).is_true_of(life)
   }
 
-  if stretch.within(stay.from, stay.end()) is some(part) {
+  if stretch.within(max(stay.from, since), stay.end()) is some(part) {
     if part.supply is not (:ran_out | :unknown) { life.adds_up(part.supply, part.start, part.end) }
   }
 }
