@@ -307,3 +307,25 @@ test "the first cut after a test measures the bank" with scenarios {
       """
   })
 }
+
+test "a bank that collapsed is replaced, with a warning about its charger" with scenarios {
+  with_region("Soba, Giwa, Kudan,", "B1 B2 B3", tested_and_collapsed(), () => {
+    _ = output(learn_region)
+    expect output("plan --new 1 --size 9600") == """
+      Replayed the cuts from 2026-11-09 08:00 to 2026-12-09 08:00.
+      Tower-minutes lost: 1,038 with today's banks, and 201 with this plan.
+
+      Fit new 9,600 Wh banks, in this order
+      Rank  Site  Relays for  Take out  Holds (Wh)  Saves (min)
+         1  Giwa           0  B2          15 to 18          837
+
+      Left in the store
+      Bank  Holds (Wh)  Could serve
+      B2      15 to 18  nowhere that's proved
+
+      Check the charger before changing the bank
+      Site  Bank  Shut down         Had proved (Wh)
+      Giwa  B2    2026-12-04 00:01            7,600
+      """
+  })
+}
