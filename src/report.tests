@@ -203,3 +203,54 @@ test "a site whose only row is a shutdown is listed, unless it's been dropped fr
   fleet = fleet_of("A,", "", [row(0, "A,shutdown"), row(each(0, hour), "Gone,shutdown")])
   expect table_rows(plan_text(fleet), "Sites that are still down") == ["A 0 1970-01-01 01:00"]
 }
+
+const charger_title = "Check the charger before changing the bank"
+
+type Wait = Int where 0 <= it <= 3
+type Quarters = Int where 1 <= it <= 36
+type Chance = Int where 0 <= it <= 7
+
+// A spell of mains, in which the bank may be tested or changed. Then there's a cut of so many
+// quarters of an hour, which may end in a shutdown.
+data Spell { wait: Wait, visit: Chance, quarters: Quarters, runs_out: Bool }
+type Spells = List<Spell> where it.size <= 8  // Too few for a minimum to lapse.
+
+test "the plan warns of the last shutdown that took a bank below half of what it had proved" (
+  spells: Spells,
+  is_recent: Bool,
+) {
+  var rows: List<Text> = [commission("A"), install(0, "A", "x")], now = 0, bank = "x"
+  var warning: (Int, Int)? = none
+  for spell in spells {
+    half_wait = [1, 3, 12, 10 * 24][spell.wait] * hour
+    now += half_wait
+    if spell.visit >= 5 {
+      if spell.visit == 5 { rows.push(row(now - 60, "A,remove,,{bank}")) }
+      if spell.visit == 6 {
+        bank = if bank == "x" { "y" } else { "x" }
+      }
+
+      rows.push(row(now, if spell.visit == 7 { ",test,8000,{bank}" } else { "A,install,,{bank}" }))
+      warning = none
+    }
+
+    rows.push(row(now + half_wait, "A,mains_off"))
+    now += half_wait + spell.quarters * 900
+    rows.push(row(now, "A,mains_on"))
+    if spell.runs_out {
+      before = fleet_of("A,", "x,10000 y,10000", rows).limits[bank]
+      rows.push(row(now, "A,shutdown"))
+      after = fleet_of("A,", "x,10000 y,10000", rows).limits[bank]
+      if 2 * after.at_most < before.at_least { warning = (now, before.at_least) }
+    }
+  }
+
+  days: Size = if is_recent { 15 } else { 180 }
+  var expected = List<Text>()
+  if warning is some((time, proved)) and time > now - days * 24 * hour {
+    expected.push("A {bank} {format_time(units.Seconds(time))} {(proved / 3600).with_commas()}")
+  }
+
+  text = plan_text(fleet_of("A,", "x,10000 y,10000", rows), days)
+  expect table_rows(text, charger_title) == expected
+}
