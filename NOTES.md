@@ -9,7 +9,7 @@ SPEC.md is a brief, so these were decided without the owner.
 - **How good are the meters and chargers?** A real load or capacity is taken to be 95% to 105% of
   its reading, and a bank to store between half and all of what its charger offers. If a charger
   does worse than the log says, a sound bank will look weak: with a dead charger, one that had just
-  supplied 8,000 Wh is shown as 15 to 18, and isn't in doubt.
+  supplied 8,000 Wh is shown as 15 to 18, and the plan warns of it.
 - **How long does a proved minimum last?** Batteries age, so it counts for 180 days. A maximum
   doesn't lapse. Nothing is taken off for fading within those days, so the plan can move a used bank
   that no longer holds its minimum (rule 3). If banks fade fast, the period should be shorter.
@@ -90,3 +90,5 @@ SPEC.md is a brief, so these were decided without the owner.
 - A site that keeps its bank needs a test if the bank is in doubt or a reading is missing. It also
   does if the limits are over a quarter of the rating apart, and the bank either shut down during
   the replayed days or has proved less than half of its rating.
+- A warning about a charger changes no limit or move. It shows the minimum as it was at the time,
+  even if that has since lapsed or was in doubt. A bank that's taken out and put back has left.

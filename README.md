@@ -53,6 +53,14 @@ Zaria  B01     570 to 9,600              18  cuts have proved under half of its 
   Its first table lists the sites that have shut down and had no power since, however long ago.
   Their cuts are replayed up to the log's last row, and any other only to its own site's last row.
 
+The plan's last table is **Check the charger before changing the bank**. A dead charger makes a
+sound bank look weak, and the log can't say which failed. So it lists each site where a shutdown in
+the replayed days took the present bank's maximum below half of the minimum that it had just before,
+even if the plan gives it another bank. Only a later test, or the bank leaving, clears that sooner.
+It misses a charger that fails by smaller steps, or before its bank has proved much, or whose bank's
+minimum had lapsed. Once the shutdown is older than the replayed days, the warning goes and the low
+limits stay.
+
 It exits with 1 if it refuses the input, with 2 for a wrong option or a file that it can't use, and
 with 3 if output was lost. Every run goes through the whole remembered log. For 3,000 sites and
 two years of cuts, that takes up to 12 seconds and 3 GB. A plan for over a thousand new banks, or for
@@ -142,7 +150,7 @@ given. They're about runs that give an answer.
 - That no other choice of sites for the new banks saves more, against trying them all on small
   networks. If a route has too many weak sites to try every choice, which takes more than 12, the
   plan says so. New and used banks together may not be placed as well as they could be.
-- Which used banks go where, the advice on tests, and all the printed reports, which round the
-  limits outward.
+- Which used banks go where, the advice on tests and chargers, and all the printed reports, which
+  round the limits outward.
 - That repeated or reordered logs change nothing, and that the memory survives a crash, a power
   loss and two runs at once. A damaged one is refused.

@@ -86,6 +86,18 @@ pub fn evidence_of(stretch: Stretch) -> Finding {
   Finding { start: stretch.start, end: stretch.end, evidence }
 }
 
+// A bank's limits, part of the way through its findings.
+pub type Learner { pub readonly limits: Limits, reached: Seconds = 0 }
+
+pub fn Learner.new(rated: Joules) -> Learner { Learner { limits: Limits.new(rated) } }
+
+pub fn Learner.learn(edit self, finding: Finding) {
+  // Anything may have happened to its charge in a time that no finding covers.
+  if finding.start > @reached { @limits.learn(:unwatched) }
+  if finding.evidence is some(evidence) { @limits.learn(evidence) }
+  @reached = max(@reached, finding.end)
+}
+
 pub fn limits_from(rated: Joules, findings: [Finding]) -> Limits {
   proved require are_in_order(findings)
   claim result.rated == rated
@@ -105,24 +117,25 @@ pub fn limits_from(rated: Joules, findings: [Finding]) -> Limits {
     }
   }
 
-  var limits = Limits.new(rated), reached: Seconds = 0
+  var learner = Learner.new(rated)
   for done, finding in findings {
-    invariant reached == 0 or any earlier in findings[..done] { earlier.end == reached }
+    invariant learner.reached == 0
+      or any earlier in findings[..done] { earlier.end == learner.reached }
 
     // The limits are true of the bank at the time that has been reached.
     invariant every life: Life {
       if life.only_fades(rated) and (every each in findings { each.is_true_of(life) }) {
-        limits.are_true_of(life.at(reached), life.at(last_fresh_start(findings[..done])).capacity)
+        learner.limits.are_true_of(
+          life.at(learner.reached),
+          life.at(last_fresh_start(findings[..done])).capacity,
+        )
       }
     }
 
-    // Anything may have happened to its charge in a time that no finding covers.
-    if finding.start > reached { limits.learn(:unwatched) }
-    if finding.evidence is some(evidence) { limits.learn(evidence) }
-    reached = max(reached, finding.end)
+    learner.learn(finding)
   }
 
-  limits
+  learner.limits
 }
 
 spec fn keep_minimum(findings: [Finding]) -> Bool {

@@ -11,7 +11,7 @@ import ./events { BankEntry, Log, SiteEntry }
 import ./findings { Finding, evidence_of }
 import ./input { Name, Refusal }
 import ./network { Listing, Network }
-import ./placement { History, Placement, Stay, logged_bank }
+import ./placement { History, Stay, logged_bank }
 import ./real { Life }
 import ./timeline { Stretch, Timeline }
 import ./units { Joules, Seconds, WattHours }
@@ -28,10 +28,10 @@ pub Records is Bytes { is_saved = true }
 pub data Fleet {
   network: Network,
   timelines: Map<Name, Timeline>,  // There's one for each listed site, and each site in the log.
-  placement: Placement,
-  fitted: Map<Name, Seconds>,  // When each bank was last installed, if it ever was.
-  limits: Map<Name, Limits>,   // For each listed bank, in order of name.
-  now: Seconds,                // The end of the log.
+  history: History,
+  bank_entries: List<BankEntry>,
+  limits: Map<Name, Limits>,  // For each listed bank, in order of name.
+  now: Seconds,               // The end of the log.
 }
 
 pub fn parse_ratings(text: Str) -> List<Rating> {
@@ -77,8 +77,8 @@ pub fn Fleet.new(records: Records) -> Fleet {
     timelines: Map.of_pairs(
       records.log.sites.map((site, entries) => (site, timeline.build(entries)))
     ),
-    placement: history.placement,
-    fitted: Map.of_pairs(history.stays.map((bank, stays) => (bank, stays[stays.size - 1].from))),
+    history,
+    bank_entries: records.log.banks,
     limits: Map(),
     now: records.log.end() else 0,
   }
@@ -95,6 +95,17 @@ pub fn Fleet.new(records: Records) -> Fleet {
 
   fleet.check_listed(history.stays)
   fleet
+}
+
+// When a bank that's at a site was installed there.
+pub fn Fleet.fitted(self, bank: Name) -> Seconds {
+  stays = @history.stays[bank]
+  stays[stays.size - 1].from
+}
+
+// The evidence behind a bank's limits.
+pub fn Fleet.findings_of(self, bank: Name) -> List<Finding> {
+  @evidence(@history.stays.get(bank) else [], last_test(@bank_entries, bank))
 }
 
 // A site or a bank may be dropped from its list, but only once the two have parted.
@@ -248,7 +259,7 @@ fn in_order(take found: List<Finding>) -> List<Finding> {
 }
 
 // The time before which a minimum is too old to rely on.
-fn lapse(now: Seconds) -> Seconds { max(now - minimum_lasts_days * seconds_per_day, 0) }
+pub fn lapse(now: Seconds) -> Seconds { max(now - minimum_lasts_days * seconds_per_day, 0) }
 
 fn Fleet.evidence_from(self, stay: Stay, since: Seconds) -> List<Finding> {
   proved require not stay.ends_by(stay.from - 1)

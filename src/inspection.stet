@@ -38,11 +38,11 @@ pub fn list(fleet: Fleet, replay: Replay, skipped: Set<Size>) -> List<Inspection
   var inspections = List<Inspection>()
   for at, tower in fleet.network.towers {
     if skipped.has(at) { continue }
-    bank = fleet.placement.bank_at(tower.name) else continue
+    bank = fleet.history.placement.bank_at(tower.name) else continue
     limits = fleet.limits[bank]
     site = fleet.timelines[tower.name]
     has_readings = site.load is not none and site.charger is not none
-    fitted = fleet.fitted[bank]
+    fitted = fleet.fitted(bank)
     shut_down_lately =
       replay.stretches[at].any(stretch => stretch.supply is :ran_out and stretch.start > fitted)
 

@@ -4,6 +4,7 @@
 // scarce banks go only where the old ones are known to be too weak. A used bank that's moved
 // gets none, and is counted at the minimum that it has proved.
 import ./allocation
+import ./chargers { Collapse }
 import ./fleet { Fleet, seconds_per_day }
 import ./input { Name }
 import ./inspection { Inspection }
@@ -31,6 +32,7 @@ pub data Plan {
   reuses: List<Reuse>,
   spares: List<Spare>,
   inspections: List<Inspection>,  // Of the sites that keep their banks.
+  collapses: List<Collapse>,      // Whether they keep them or not.
   replayed: ProofOnly<Replay>,    // The replay with every move made.
 }
 
@@ -78,7 +80,7 @@ pub fn make(fleet: Fleet, request: Request) -> Plan {
   start = max(fleet.now - days * seconds_per_day, 0)
   replay = Replay.new(fleet, start, limits => limits.at_most)
   chosen = allocation.allocate(replay, request.new_banks, request.new_capacity)
-  var draft = Draft { fleet, replay, placement: fleet.placement }
+  var draft = Draft { fleet, replay, placement: fleet.history.placement }
   replacements = draft.replace_in_order(chosen.towers, request.new_capacity)
   reuses = draft.reuse()
   Plan {
@@ -90,6 +92,7 @@ pub fn make(fleet: Fleet, request: Request) -> Plan {
     reuses,
     spares: draft.spares(),
     inspections: inspection.list(fleet, draft.replay, draft.changed),
+    collapses: chargers.list(fleet, start),
     replayed: proof_only(draft.replay),
   }
 }

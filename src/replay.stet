@@ -74,7 +74,11 @@ pub fn Replay.new(fleet: Fleet, start: Seconds, assumed: fn(Limits) -> Joules) -
   towers = fleet.network.towers
   stretches = towers.map(tower => fleet.timelines[tower.name].to_replay(start, fleet.now))
   capacities: List<Joules> = towers.map(tower => {
-    if fleet.placement.bank_at(tower.name) is some(bank) { assumed(fleet.limits[bank]) } else { 0 }
+    if fleet.history.placement.bank_at(tower.name) is some(bank) {
+      assumed(fleet.limits[bank])
+    } else {
+      0
+    }
   })
 
   down = List.filled_by(towers.size, tower => simulate_site(stretches[tower], capacities[tower]))

@@ -72,7 +72,7 @@ fn bank_row(fleet: Fleet, bank: Name, limits: Limits) -> List<Text> {
 
 // How long the bank would last from full, at its site's latest load.
 fn endurance(fleet: Fleet, bank: Name, limits: Limits) -> Text? {
-  load = try fleet.timelines[try fleet.placement.site_of(bank)].load
+  load = try fleet.timelines[try fleet.history.placement.site_of(bank)].load
   shortest = limits.at_least / (load * 60)
   longest = limits.at_most.ceil_div(load * 60)
   "{hours_and_minutes(shortest)} to {hours_and_minutes(longest)}"
@@ -93,7 +93,7 @@ pub fn planned(fleet: Fleet, request: Request, plan: Plan) -> Text {
 
   text += still_down(fleet) + unread_cuts(fleet, plan)
   text += replacements(fleet, request, plan) + reuses(fleet, plan)
-  text + spares(fleet, plan) + inspections(fleet, plan)
+  text + spares(fleet, plan) + inspections(fleet, plan) + collapses(plan)
 }
 
 fn still_down(fleet: Fleet) -> Text {
@@ -190,6 +190,18 @@ fn inspections(fleet: Fleet, plan: Plan) -> Text {
   section("Sites that need a proper test", header, "llrr", rows)
 }
 
+fn collapses(plan: Plan) -> Text {
+  rows: List<List<Text>> = plan.collapses.map(collapse => [
+    collapse.site,
+    collapse.bank,
+    format_time(collapse.time),
+    floor_wh(collapse.had_proved),
+  ])
+
+  header: List<Text> = ["Site", "Bank", "Shut down", "Had proved (Wh)"]
+  section("Check the charger before changing the bank", header, "lllr", rows)
+}
+
 fn move_cells(fleet: Fleet, move: Move) -> List<Text> {
   [
     fleet.network.towers[move.tower].name,
@@ -204,7 +216,9 @@ fn minutes(seconds: Int) -> Text { ((seconds + 30) / 60).with_commas() }
 
 fn hours_and_minutes(total: Int) -> Text { "{total / 60}:{(total % 60).zero_pad(2)}" }
 
-fn whereabouts(fleet: Fleet, bank: Name) -> Text { fleet.placement.site_of(bank) else "(store)" }
+fn whereabouts(fleet: Fleet, bank: Name) -> Text {
+  fleet.history.placement.site_of(bank) else "(store)"
+}
 
 // Rounds outward, so that the range that's shown still holds the truth.
 fn capacity_range(limits: Limits) -> Text {
