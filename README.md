@@ -133,6 +133,8 @@ given. They're about runs that give an answer.
   between the two totals, before they're rounded to minutes.
 - A used bank that's moved, or named as a spare, is counted for no more than its minimum, and for
   nothing if it's in doubt.
+- When a site is picked for the strongest bank in the store, no other would save more with it, of
+  those that have a weaker bank and haven't been changed.
 - A plan uses no more new banks than you have.
 
 **Checked on every run:** each used bank that the plan moves is at no other site by then.
@@ -150,7 +152,7 @@ given. They're about runs that give an answer.
 - That no other choice of sites for the new banks saves more, against trying them all on small
   networks. If a route has too many weak sites to try every choice, which takes more than 12, the
   plan says so. New and used banks together may not be placed as well as they could be.
-- Which used banks go where, the advice on tests and chargers, and all the printed reports, which
-  round the limits outward.
+- Which used bank is sent to that site, the advice on tests and chargers, and all the printed
+  reports, which round the limits outward.
 - That repeated or reordered logs change nothing, and that the memory survives a crash, a power
   loss and two runs at once. A damaged one is refused.

@@ -329,3 +329,46 @@ test "a bank that collapsed is replaced, with a warning about its charger" with 
       """
   })
 }
+
+// U1 is in the store. It's enough for Soba, a relay, and would be a little help at Giwa.
+fn with_used_bank(scene: fn()) {
+  rows = opening("Soba", "B1", load: 500) + opening("Giwa", "B2", load: 2000) + """
+    2026-12-01 00:00,,test,4000,U1
+    2026-12-02 00:00,Soba,mains_off,,
+    2026-12-02 01:00,Soba,shutdown,,
+    2026-12-02 07:00,Soba,mains_on,,
+    2026-12-02 00:00,Giwa,mains_off,,
+    2026-12-02 01:00,Giwa,shutdown,,
+    2026-12-02 04:30,Giwa,mains_on,,
+    """
+
+  with_region("Giwa, Soba, Turawa,Soba", "B1 B2 U1", rows, () => {
+    expect output(learn_region) == """
+      Added 15 new rows.
+
+      Limits that changed
+      Bank  Site       Was (Wh)        Now (Wh)
+      B1    Soba     0 to 9,600      475 to 525
+      B2    Giwa     0 to 9,600  1,900 to 2,100
+      U1    (store)  0 to 9,600  3,800 to 4,200
+      """
+    scene()
+  })
+}
+
+test "a used bank goes to the relay, where it saves the most" with scenarios {
+  with_used_bank(() => {
+    expect output("plan --new 0") == """
+      Replayed the cuts from 2026-11-02 07:00 to 2026-12-02 07:00.
+      Tower-minutes lost: 921 with today's banks, and 207 with this plan.
+
+      Move used banks, in this order
+      Bank  Proved (Wh)  To    Relays for  Take out  Holds (Wh)  Saves (min)
+      U1          3,800  Soba           1  B1        475 to 525          714
+
+      Left in the store
+      Bank  Holds (Wh)  Could serve
+      B1    475 to 525  nowhere that's proved
+      """
+  })
+}

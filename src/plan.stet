@@ -42,6 +42,11 @@ spec fn saved_by_reuses(reuses: [Reuse]) -> Int { reuses.sum(reuse => reuse.move
 
 spec fn loss(replay: Replay) -> Int { network.lost_service(replay.network.towers, replay.down) }
 
+spec fn saved_with(replay: Replay, tower: Size, capacity: Joules) -> Int {
+  after = replay.down.with_item_at(tower, replay.down_with(tower, capacity))
+  loss(replay) - network.lost_service(replay.network.towers, after)
+}
+
 // Whether a bank has proved this much. One that's in doubt has proved nothing.
 spec fn has_proved(fleet: Fleet, bank: Name, capacity: Int) -> Bool {
   fleet.limits.get(bank) is some(limits)
@@ -167,16 +172,31 @@ fn Draft.reuse(edit self) -> List<Reuse> {
 
 // The tower where a bank would save the most, and how much. No site is given a bank twice.
 fn Draft.best_site(self, capacity: Joules) -> (Size, Int)? {
-  claim if result is some((tower, _)) { not @changed.has(tower) }
+  claim if result is some((tower, saving)) {
+    not @changed.has(tower) and saving == saved_with(@replay, tower, capacity) > 0
+  }
+
+  claim @saves_at_most(capacity, result?.1 else 0, @replay.capacities.size)
 
   var best: (Size, Int)? = none
   for tower, current in @replay.capacities {
+    invariant @saves_at_most(capacity, best?.1 else 0, tower)
+
     if capacity <= current or @changed.has(tower) { continue }
     saving = @replay.saving(tower, capacity)
     if saving > (best?.1 else 0) { best = (tower, saving) }
   }
 
   best
+}
+
+// Of the first `count` towers, none that still has a weaker bank would save more with this one.
+spec fn Draft.saves_at_most(self, capacity: Joules, most: Int, count: Int) -> Bool {
+  every tower in 0..count {
+    if @replay.capacities[tower] < capacity and not @changed.has(tower) {
+      saved_with(@replay, tower, capacity) <= most
+    }
+  }
 }
 
 fn Draft.spares(self) -> List<Spare> {

@@ -113,3 +113,23 @@ test "carrying out a plan moves only banks that are free, and saves what it said
   expect plan.lost_after == replay.lost()
   expect plan.spares.map(spare => spare.bank).sorted() == store.keys().sorted()
 }
+
+test "with no new banks, each used one goes where it saves the most, until none saves anything" (
+  sketches: Sketches,
+  spares: Spares,
+) {
+  fleet = sketched_fleet(sketches, spares.map(kwh => 2 * kwh))
+  plan = plan_for(fleet, 0)
+  var replay = Replay.new(fleet, 0, limits => limits.at_most)
+  var waiting = List.filled_by(sketches.size, at => Size(at))
+  for Reuse { bank, move } in plan.reuses {
+    capacity = fleet.limits[bank].at_least
+    expect waiting.all(tower => replay.saving(tower, capacity) <= move.saving)
+    replay.fit(move.tower, capacity)
+    waiting.retain(tower => tower != move.tower)
+  }
+
+  for spare in plan.spares {
+    expect waiting.all(tower => replay.saving(tower, fleet.limits[spare.bank].at_least) <= 0)
+  }
+}
