@@ -372,3 +372,25 @@ test "a used bank goes to the relay, where it saves the most" with scenarios {
       """
   })
 }
+
+test "a used bank goes where it does as well as the new one, which goes elsewhere" with scenarios {
+  with_used_bank(() => {
+    expect output("plan --new 1 --size 9600") == """
+      Replayed the cuts from 2026-11-02 07:00 to 2026-12-02 07:00.
+      Tower-minutes lost: 921 with today's banks, and 0 with this plan.
+
+      Fit new 9,600 Wh banks, in this order
+      Rank  Site  Relays for  Take out      Holds (Wh)  Saves (min)
+         1  Giwa           0  B2        1,900 to 2,100          207
+
+      Move used banks, in this order
+      Bank  Proved (Wh)  To    Relays for  Take out  Holds (Wh)  Saves (min)
+      U1          3,800  Soba           1  B1        475 to 525          714
+
+      Left in the store
+      Bank      Holds (Wh)  Could serve
+      B2    1,900 to 2,100  nowhere that's proved
+      B1        475 to 525  nowhere that's proved
+      """
+  })
+}
