@@ -133,3 +133,61 @@ test "with no new banks, each used one goes where it saves the most, until none 
     expect waiting.all(tower => replay.saving(tower, fleet.limits[spare.bank].at_least) <= 0)
   }
 }
+
+// What's lost if the new banks are placed first, and then the used ones one at a time. A bank from
+// the store may be sent to a tower beforehand.
+fn model_loss(fleet: Fleet, banks: Size, spares: Int, sent: (Text, Size)? = none) -> Int {
+  var replay = Replay.new(fleet, 0, limits => limits.at_most)
+  var waiting = List.filled_by(replay.down.size, at => Size(at))
+  var store = List.filled_by(spares, at => "b{replay.down.size + at}")
+  var moves = List<(Size, Joules)>(), before = copy replay
+  if sent is some((bank, tower)) {
+    store.retain(other => other != bank)
+    moves.push((tower, fleet.limits[bank].at_least))
+    before.fit(tower, units.joules(9000))  // So that it isn't given a new bank too.
+  }
+
+  chosen = allocation.allocate(before, banks, units.joules(9000)).towers
+  moves.extend(chosen.map(tower => (tower, units.joules(9000))))
+  loop {
+    for (tower, capacity) in moves {
+      replay.fit(tower, capacity)
+      waiting.retain(other => other != tower)
+      store.push(fleet.network.towers[tower].name.replace("s", "b"))
+    }
+
+    // The most saving, at the first such tower, with the weakest such bank.
+    var options = List<(Int, Size, Joules, Text)>()
+    for bank in store {
+      capacity = fleet.limits[bank].at_least
+      options.extend(waiting.map(at => (-replay.saving(at, capacity), at, capacity, bank)))
+    }
+
+    (change, tower, capacity, bank) = options.min() else return replay.lost()
+    if change >= 0 { return replay.lost() }
+    store.retain(other => other != bank)
+    moves = [(tower, capacity)]
+  }
+}
+
+test "no plan loses more than placing the new banks first, or than sparing one of them" (
+  sketches: Sketches,
+  banks: Banks,
+  spares: Spares,
+) {
+  fleet = sketched_fleet(sketches, spares.map(kwh => 2 * kwh))
+  plan = plan_for(fleet, banks)
+  expect plan.lost_after <= model_loss(fleet, banks, spares.size)
+
+  var renewed = Replay.new(fleet, 0, limits => limits.at_most)
+  chosen = allocation.allocate(renewed, banks, units.joules(9000)).towers
+  for tower in chosen { renewed.fit(tower, units.joules(9000)) }
+  for tower in chosen {
+    for at in 0..spares.size {
+      bank = "b{sketches.size + at}"
+      if renewed.down_with(tower, fleet.limits[bank].at_least) == renewed.down[tower] {
+        expect plan.lost_after <= model_loss(fleet, banks, spares.size, (bank, tower))
+      }
+    }
+  }
+}
