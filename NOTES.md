@@ -21,9 +21,6 @@ SPEC.md is a brief, so these were decided without the owner.
 - **Should a site that's still down lose minutes if its `mains_off` was lost?** Its shutdown then
   came while the log says that it had power, so the log has no cut to replay. Here it's listed as
   still down, and the time is left out as a gap, as it would be once the mains came back.
-- **Should used banks be placed together with the new ones?** Here new ones go first, as that choice
-  can be made exactly. It can spend a new bank where a used one would do: in a trial with two sites,
-  the plan left 249 minutes lost, and swapping its two banks would have left none.
 
 ## Rules that must always hold
 1. A cut that my batteries survived proves a minimum, and only that. It never lowers their maximum.
@@ -36,8 +33,8 @@ SPEC.md is a brief, so these were decided without the owner.
    two banks.
 5. A tower's lost minutes count once, even when several of its relays fail together, or it and its
    relay are both still down.
-6. The plan uses no more new banks than I have, and puts them where they save the most. It counts a
-   used bank for no more than it has proved.
+6. The plan uses no more new banks than I have. It never loses more minutes than placing them first,
+   where they save the most, would. It counts a used bank for no more than it has proved.
 7. Reading a log twice or out of order changes nothing, and a run that fails loses nothing that was
    remembered.
 8. A site's silence never adds to what its bank has proved.
@@ -83,8 +80,11 @@ SPEC.md is a brief, so these were decided without the owner.
 **The plan**
 - A replay starts with full banks, and they're full again after a gap. They store three quarters of
   what the charger offers. A site with no bank is down for every cut.
-- New banks are placed first, without regard to the used ones. None goes where it saves nothing.
-- Used banks are then placed one at a time, which may not be the best use of them all. Of those that
+- A used bank that stands in for a new one has to save as much there, with the other new banks in
+  place. Stand-ins are listed first among the used banks, the one that saves the most at the top.
+- No new bank goes where it saves nothing. But its saving shows as 0 if it's no use until a
+  stand-in, which is listed below it, reaches its relay.
+- The other used banks are then placed one at a time, each where it saves the most. Of those that
   save the same, the weakest goes. A bank in doubt is relied on for nothing. No site changes twice.
 - A bank left in the store is a spare for the sites whose recent cuts it would all have covered.
 - A site that keeps its bank needs a test if the bank is in doubt or a reading is missing. It also

@@ -53,6 +53,15 @@ Zaria  B01     570 to 9,600              18  cuts have proved under half of its 
   Its first table lists the sites that have shut down and had no power since, however long ago.
   Their cuts are replayed up to the log's last row, and any other only to its own site's last row.
 
+A bank that's already in the store **stands in for a new one** if it has proved enough to save as
+much at that site, and the whole plan loses less with the new one elsewhere. On a tie, the new banks
+stay where they'd save the most on their own. The plan may not be the best possible:
+- It tries sending as many stand-ins as it can, all together. On a network of up to 20 sites it also
+  tries adding them one at a time, up to 100 tries. So on a larger one, a stand-in that was needed
+  elsewhere can spoil the rest, and one that gains nothing can go along with those that do.
+- A freed bank goes where it saves the most, even if a used one would have gone there.
+- A bank that the plan takes out of a site never stands in for a new one.
+
 The plan's last table is **Check the charger before changing the bank**. A dead charger makes a
 sound bank look weak, and the log can't say which failed. So it lists each site where a shutdown in
 the replayed days took the present bank's maximum below half of the minimum that it had just before,
@@ -136,8 +145,11 @@ given. They're about runs that give an answer.
 - When a site is picked for the strongest bank in the store, no other would save more with it, of
   those that have a weaker bank and haven't been changed.
 - A plan uses no more new banks than you have.
+- A plan loses less than the one that the program makes by placing the new banks first, or else it's
+  that very plan.
 
-**Checked on every run:** each used bank that the plan moves is at no other site by then.
+**Checked on every run:** each used bank that the plan moves is at no other site by then, and goes to
+a site that the plan hasn't already changed.
 
 **Only tested:**
 - That a lost mains or generator row is noticed, and then misleads no limit, in a simulated region.
@@ -151,7 +163,9 @@ given. They're about runs that give an answer.
 - That the plan says so whenever it leaves out part of a cut.
 - That no other choice of sites for the new banks saves more, against trying them all on small
   networks. If a route has too many weak sites to try every choice, which takes more than 12, the
-  plan says so. New and used banks together may not be placed as well as they could be.
+  plan says so. That's before any used bank stands in.
+- That a stand-in is found when there's one that helps, and that placing the new banks first is done
+  right, against a plain model on small networks.
 - Which used bank is sent to that site, the advice on tests and chargers, and all the printed
   reports, which round the limits outward.
 - That repeated or reordered logs change nothing, and that the memory survives a crash, a power

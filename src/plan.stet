@@ -3,14 +3,14 @@
 // A bank that's in service gets the benefit of the doubt, and is counted at its maximum, so that
 // scarce banks go only where the old ones are known to be too weak. A used bank that's moved
 // gets none, and is counted at the minimum that it has proved.
-import ./allocation
-import ./chargers { Collapse }
+import ./allocation { Allocation }
 import ./fleet { Fleet, seconds_per_day }
 import ./input { Name }
 import ./inspection { Inspection }
 import ./network
 import ./placement { Placement }
 import ./replay { Replay }
+import ./stand_ins { Offer }
 import ./units { Joules, Seconds }
 
 pub data Request { new_banks: Size, new_capacity: Joules, days: Size }
@@ -32,7 +32,6 @@ pub data Plan {
   reuses: List<Reuse>,
   spares: List<Spare>,
   inspections: List<Inspection>,  // Of the sites that keep their banks.
-  collapses: List<Collapse>,      // Whether they keep them or not.
   replayed: ProofOnly<Replay>,    // The replay with every move made.
 }
 
@@ -66,40 +65,111 @@ spec fn is_enough(spare: Spare, fleet: Fleet, replay: Replay) -> Bool {
   every tower in spare.enough_for { replay.down_with(tower, proved).is_empty() }
 }
 
+// Whether a plan keeps to the banks that there are, and to what they can do.
+spec fn is_sound(plan: Plan, fleet: Fleet, request: Request) -> Bool {
+  plan.replacements.size <= request.new_banks
+    // A used bank is counted for no more than it has proved, whether it's moved or kept as a spare.
+    and (every reuse in plan.reuses { is_modest(reuse, fleet, plan.replayed) })
+    and (every spare in plan.spares { is_enough(spare, fleet, plan.replayed) })
+    // The savings add up, so none is claimed twice.
+    and plan.lost_after == loss(plan.replayed)
+    and plan.lost_before - plan.lost_after
+      == saved_by(plan.replacements) + saved_by_reuses(plan.reuses)
+}
+
+spec fn is_better_or_same(plan: Plan, other: Plan) -> Bool {
+  plan.lost_after < other.lost_after or identical(plan, other)
+}
+
 // The fleet as it would be after the moves so far.
-type Draft { fleet: read Fleet, replay: Replay, placement: Placement, changed: Set<Size> = Set() }
+type Draft {
+  fleet: read Fleet,
+  start: Seconds,
+  replay: Replay,
+  placement: Placement,
+  changed: Set<Size> = Set(),
+}
+
+fn Draft.new(fleet: Fleet, days: Size) -> Draft {
+  start = max(fleet.now - min(days, fleet.now.ceil_div(seconds_per_day)) * seconds_per_day, 0)
+  replay = Replay.new(fleet, start, limits => limits.at_most)
+  Draft { fleet, start, replay, placement: fleet.history.placement }
+}
+
+// It takes a whole plan to try a stand-in, so only a small network can try them one at a time.
+const most_sites_for_trials = 20
+const most_trials = 100
 
 pub fn make(fleet: Fleet, request: Request) -> Plan {
-  claim result.replacements.size <= request.new_banks
+  claim is_sound(result, fleet, request)
 
-  // A used bank is counted for no more than it has proved, whether it's moved or kept as a spare.
-  claim every reuse in result.reuses { is_modest(reuse, fleet, result.replayed) }
-  claim every spare in result.spares { is_enough(spare, fleet, result.replayed) }
+  // No plan loses more than placing the new banks first would, and on a tie it's that plan.
+  claim is_better_or_same(result, plan_with(Draft.new(fleet, request.days), request, []))
 
-  // The savings add up, so none is claimed twice.
-  claim result.lost_after == loss(result.replayed)
-  claim result.lost_before - result.lost_after
-    == saved_by(result.replacements) + saved_by_reuses(result.reuses)
+  today = Draft.new(fleet, request.days)
+  var best = plan_with(today, request, [])
+  towers = best.replacements.map(move => move.tower)
+  if today.replay.down.size <= most_sites_for_trials {
+    improve_one_by_one(edit best, today, request, towers)
+  }
 
-  days = min(request.days, fleet.now.ceil_div(seconds_per_day))
-  start = max(fleet.now - days * seconds_per_day, 0)
-  replay = Replay.new(fleet, start, limits => limits.at_most)
-  chosen = allocation.allocate(replay, request.new_banks, request.new_capacity)
-  var draft = Draft { fleet, replay, placement: fleet.history.placement }
+  // Some stand-ins only help together, as when two relays on one route both need a new bank.
+  offers = stand_ins.find_together(today.replay, today.store(), towers, request.new_capacity)
+  if offers.is_empty() { return best }
+  other = plan_with(today, request, offers)
+  if other.lost_after < best.lost_after { other } else { best }
+}
+
+// Adds whichever stand-in makes the plan lose least, for as long as one makes it lose less.
+fn improve_one_by_one(edit best: Plan, today: Draft, request: Request, towers: [Size]) {
+  claim is_better_or_same(best, old best)
+  claim if is_sound(old best, today.fleet, request) { is_sound(best, today.fleet, request) }
+
+  var untried = stand_ins.find_each(today.replay, today.store(), towers, request.new_capacity)
+  var sent = List<Offer>(), trials_left = most_trials
+  loop {
+    untried.truncate(trials_left)
+    trials_left -= untried.size
+    var winner: Offer? = none
+    for offer in untried {
+      other = plan_with(today, request, (copy sent) + [offer])
+      if other.lost_after < best.lost_after { (best, winner) = (other, offer) }
+    }
+
+    offer = winner else return
+    untried.retain(other => other.bank != offer.bank and other.tower != offer.tower)
+    sent.push(offer)
+  }
+}
+
+// Places the new banks with these stand-ins in mind, and then the used ones.
+fn plan_with(today: Draft, request: Request, offers: [Offer]) -> Plan {
+  claim is_sound(result, today.fleet, request)
+
+  chosen = allocate_around(today.replay, request, offers)
+  var draft = copy today
   replacements = draft.replace_in_order(chosen.towers, request.new_capacity)
-  reuses = draft.reuse()
+
+  // A stand-in stays in the store if its site has turned out to need a new bank after all.
+  reuses = draft.reuse(offers.filter(offer => not draft.changed.has(offer.tower)))
   Plan {
-    start,
-    lost_before: replay.lost(),
+    start: today.start,
+    lost_before: today.replay.lost(),
     lost_after: draft.replay.lost(),
     replacements,
     is_best: chosen.is_best,
     reuses,
     spares: draft.spares(),
-    inspections: inspection.list(fleet, draft.replay, draft.changed),
-    collapses: chargers.list(fleet, start),
+    inspections: inspection.list(today.fleet, draft.replay, draft.changed),
     replayed: proof_only(draft.replay),
   }
+}
+
+fn allocate_around(take replay: Replay, request: Request, offers: [Offer]) -> Allocation {
+  claim result.towers.size <= request.new_banks
+
+  for offer in offers { replay.fit(offer.tower, offer.capacity) }
+  allocation.allocate(replay, request.new_banks, request.new_capacity)
 }
 
 // Ranks the chosen sites, so that each visit saves as much as it can.
@@ -143,9 +213,9 @@ fn Draft.store(self) -> List<(Name, Joules)> {
     .sorted_by(pair => pair.1)
 }
 
-// Finds where the strongest bank in the store would save the most, and sends the weakest that does
-// as well there. Each bank that comes out joins the store, and may be sent on in its turn.
-fn Draft.reuse(edit self) -> List<Reuse> {
+// Sends the stand-ins, and then whatever else in the store would help. Each bank that comes out
+// joins the store, and may be sent on in its turn.
+fn Draft.reuse(edit self, take waiting: List<Offer>) -> List<Reuse> {
   claim every reuse in result { is_modest(reuse, @fleet, @replay) }
   claim saved_by_reuses(result) == loss(old @replay) - loss(@replay)
 
@@ -157,17 +227,31 @@ fn Draft.reuse(edit self) -> List<Reuse> {
 
     invariant saved_by_reuses(reuses) == loss(old @replay) - loss(@replay)
 
-    store = @store()
-    (_, strongest) = store.last() else return reuses
-    (tower, saving) = @best_site(strongest) else return reuses
-    (bank, capacity) = store.first_where(pair => @replay.saving(tower, pair.1) == saving)
-      else panic("the strongest bank saves that much")
-
-    reuses.push(Reuse { bank, move: @fit(tower, capacity) })
+    Offer { bank, tower, .. } = @next_offer(edit waiting) else return reuses
+    if @changed.has(tower) { panic("no site is given a bank twice") }
+    reuses.push(Reuse { bank, move: @fit(tower, @fleet.limits[bank].dependable()) })
     @placement.install(bank, @fleet.network.towers[tower].name) catch _ {
       panic("a bank in the store is at no site")
     }
   }
+}
+
+// Takes the stand-in that saves the most. Once none saves anything, it finds where the strongest
+// bank in the store would save the most, and offers the weakest that does as well there.
+fn Draft.next_offer(self, edit waiting: List<Offer>) -> Offer? {
+  savings = waiting.map(offer => @replay.saving(offer.tower, offer.capacity))
+  if savings.find_max_by(saving => saving) is some(best) and savings[best] > 0 {
+    return waiting.remove(best)
+  }
+
+  waiting.clear()
+  store = @store()
+  (_, strongest) = try store.last()
+  (tower, saving) = try @best_site(strongest)
+  (bank, capacity) = store.first_where(pair => @replay.saving(tower, pair.1) == saving)
+    else panic("the strongest bank saves that much")
+
+  Offer { bank, capacity, tower }
 }
 
 // The tower where a bank would save the most, and how much. No site is given a bank twice.

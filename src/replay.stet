@@ -102,9 +102,25 @@ pub fn Replay.down_with(self, tower: Size, capacity: Joules) -> Downtime {
 }
 
 pub fn Replay.fit(edit self, tower: Size, capacity: Joules) {
+  down = simulate_site(@stretches[tower], capacity)
+  proof same_in_front(@network.towers, @down, tower, down)
   @capacities[tower] = capacity
-  @down[tower] = simulate_site(@stretches[tower], capacity)
-  @out = @network.out_of_service(@down)
+  @down[tower] = down
+
+  // Only this tower and those behind it are out at different times.
+  var is_redone = List.filled(@out.size, false)
+  for at in tower..@out.size {
+    invariant every each in 0..at { is_outage_of(@out[each], @network.towers, @down, each) }
+    invariant every each in 0..@out.size {
+      if is_redone[each] { each < at } else { @out[each] == (old @out)[each] }
+    }
+
+    relay = @network.towers[at].relay
+    if at == tower or (relay is some(above) and is_redone[above]) {
+      @out[at] = if relay is some(above) { @down[at].union(@out[above]) } else { @down[at] }
+      is_redone[at] = true
+    }
+  }
 }
 
 // How much `lost` would fall by if this bank were fitted. It's negative for a change for the worse.

@@ -1,6 +1,7 @@
 // Words and lays out what the commands print.
 import unicode { Align }
 import ./capacity { Limits }
+import ./chargers
 import ./fleet { Fleet }
 import ./input { Name, format_time }
 import ./memory { Update }
@@ -93,7 +94,7 @@ pub fn planned(fleet: Fleet, request: Request, plan: Plan) -> Text {
 
   text += still_down(fleet) + unread_cuts(fleet, plan)
   text += replacements(fleet, request, plan) + reuses(fleet, plan)
-  text + spares(fleet, plan) + inspections(fleet, plan) + collapses(plan)
+  text + spares(fleet, plan) + inspections(fleet, plan) + collapses(fleet, plan)
 }
 
 fn still_down(fleet: Fleet) -> Text {
@@ -190,8 +191,8 @@ fn inspections(fleet: Fleet, plan: Plan) -> Text {
   section("Sites that need a proper test", header, "llrr", rows)
 }
 
-fn collapses(plan: Plan) -> Text {
-  rows: List<List<Text>> = plan.collapses.map(collapse => [
+fn collapses(fleet: Fleet, plan: Plan) -> Text {
+  rows: List<List<Text>> = chargers.list(fleet, plan.start).map(collapse => [
     collapse.site,
     collapse.bank,
     format_time(collapse.time),

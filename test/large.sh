@@ -92,3 +92,16 @@ test "$(cat again)" = "Added 0 new rows."
 "$PROGRAM" plan --new 100 --size 9600 > plan
 grep -q '^ 100  s' plan
 grep -q 'Move used banks' plan
+
+# Used banks that are nearly as good as new all find a place too.
+cp banks.csv more.csv
+echo time,site,event,value,bank > tests.csv
+for bank in $(seq 20); do
+  echo "u$bank,9600" >> more.csv
+  echo "$(tail -n 1 log.csv | cut -d , -f 1),,test,9600,u$bank" >> tests.csv
+done
+
+"$PROGRAM" learn --banks more.csv tests.csv > learned
+"$PROGRAM" plan --new 100 --size 9600 > plan
+grep -q '^ 100  s' plan
+test "$(grep -c '^u[0-9]* *9,120  s' plan)" = 20
