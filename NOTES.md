@@ -1,23 +1,6 @@
 # Notes
 
 ## Open questions
-SPEC.md is a brief, so these were decided without the owner.
-
-- **Does a tower have a backup route?** Here it has one uplink: its own, or one relay. A ring of
-  microwave links has to be entered as the routes in normal use, which overstates what it loses.
-- **Do some towers matter more?** Here a lost minute is worth the same at every tower.
-- **How good are the meters and chargers?** A real load or capacity is taken to be 95% to 105% of
-  its reading, and a bank to store between half and all of what its charger offers. If a charger
-  does worse than the log says, a sound bank will look weak: with a dead charger, one that had just
-  supplied 8,000 Wh is shown as 15 to 18, and the plan warns of it.
-- **How long does a proved minimum last?** Batteries age, so it counts for 180 days. A maximum
-  doesn't lapse. Nothing is taken off for fading within those days, so the plan can move a used bank
-  that no longer holds its minimum (rule 3). If banks fade fast, the period should be shorter.
-- **What do the logs look like?** No vendor's format was given, so the program reads its own CSV.
-  - *Can a shutdown go unlogged?* The bank is then credited with the whole cut, with no warning.
-  - *Does the grid bounce within one timestamp?* Equal rows count once, so on, off and on again in
-    one minute of a log that's kept to the minute acts like a lost `mains_on`. Seconds would help.
-  - *What does a meter read at a site that's off?* Here it's under a quarter of the site's load.
 - **Should a site that's still down lose minutes if its `mains_off` was lost?** Its shutdown then
   came while the log says that it had power, so the log has no cut to replay. Here it's listed as
   still down, and the time is left out as a gap, as it would be once the mains came back.
@@ -41,6 +24,9 @@ SPEC.md is a brief, so these were decided without the owner.
 
 ## Other rules
 **The log**
+- Logs are in the program's own CSV, and no vendor's format is read.
+- Equal rows count once. So if the grid goes on, off and on again within one timestamp, that acts
+  like a lost `mains_on`. A log that's kept to the second makes that rare.
 - Rows with the same time happen in this order: power going off, a shutdown, power coming on.
   A bank is removed, then installed, then tested.
 - A row that can't follow the ones before it, such as a second `mains_off`, means that one was lost.
@@ -55,7 +41,8 @@ SPEC.md is a brief, so these were decided without the owner.
 - Nothing is learned before a site's first mains row, or without its load and charger readings.
 - A cut that's still going on counts only as far as the site's last row. But if the site is still
   down, the plan replays it up to the whole log's last row, at the load that it last drew.
-- A shutdown that's missing from the log can't be noticed, unless the bank outlasts its maximum.
+- A shutdown that's missing from the log can't be noticed, unless the bank outlasts its maximum. The
+  bank is credited with the whole cut.
 - A load read while the site is down, and a repeated shutdown, are ignored. In the second when a site
   shuts down or comes back up, a load counts unless it's under a quarter of the last one.
 - After a load of 0 at a site that's up, the load is unknown until the next reading.
@@ -68,6 +55,10 @@ SPEC.md is a brief, so these were decided without the owner.
   it off the list. A bank and its site both stay listed while it's there.
 
 **The limits**
+- A real load or capacity is taken to be 95% to 105% of its reading, and a bank to store between
+  half and all of what its charger offers. If a charger does worse, a sound bank looks weak.
+- A minimum counts for 180 days, and a maximum doesn't lapse. Nothing is taken off for fading within
+  those days, so the plan can move a used bank that no longer holds its minimum (rule 3).
 - "Now" is the time of the log's last row, for the 180 days and for the replay.
 - No bank is credited with more than its rating, and none is taken to be full when it's fitted.
 - A test, or a shutdown from full, overrules older evidence that disagrees.
@@ -78,6 +69,9 @@ SPEC.md is a brief, so these were decided without the owner.
 - A shutdown at the moment when a bank is fitted or pulled isn't held against it.
 
 **The plan**
+- A tower has one uplink: its own, or one relay. A ring of microwave links has to be entered as the
+  routes in normal use, which overstates what it loses.
+- A lost minute is worth the same at every tower.
 - A replay starts with full banks, and they're full again after a gap. They store three quarters of
   what the charger offers. A site with no bank is down for every cut.
 - A used bank that stands in for a new one has to save as much there, with the other new banks in
