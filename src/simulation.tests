@@ -298,6 +298,14 @@ test "a lost mains or generator row misleads no limit, once the next one has com
   steps: Steps,
   can_fade: Bool,
 ) {
+  expect_lost_rows_mislead_no_limit(seed, steps, can_fade)
+}
+
+test "nor does one that makes a meter's reading at a dead site look like a load" {
+  expect_lost_rows_mislead_no_limit(31, 68, true)
+}
+
+fn expect_lost_rows_mislead_no_limit(seed: Int, steps: Steps, can_fade: Bool) {
   var region = Region.new(seed)
   for edit site in region.sites { site.loss = 0.1 }
   region.live(steps, can_fade)
