@@ -44,7 +44,8 @@
 - A shutdown that's missing from the log can't be noticed, unless the bank outlasts its maximum. The
   bank is credited with the whole cut.
 - A load read while the site is down, and a repeated shutdown, are ignored. In the second when a site
-  shuts down or comes back up, a load counts unless it's under a quarter of the last one.
+  shuts down or comes back up, a load counts unless it's under a quarter of the last one. If the
+  site's log has had a gap and its load is unknown, it also has to be a quarter of the highest.
 - After a load of 0 at a site that's up, the load is unknown until the next reading.
 - A run is refused whole for a row that's over a day in the future, an unknown name, two different
   readings at one time, or a bank that's installed before it has left its last site.

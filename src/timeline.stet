@@ -144,6 +144,7 @@ type Builder {
   last_shutdown: Seconds = 0,
   last_load: Watts? = none,  // Even if it's 0, or a gap has put it in question.
   last_load_change: Seconds = 0,
+  highest_load: Watts = 0,
 }
 
 // Whether a stretch is what the rows say of each of its seconds.
@@ -396,8 +397,12 @@ fn Builder.read_load(edit self, now: Seconds, watts: Watts, is_turning: Bool) {
   @last_load_change = now
   was_running = if is_turning { watts * 4 >= (@last_load else 0) } else { not @is_down }
   if was_running {
+    // After a gap, the last load may itself have been read while the site was off.
+    is_in_question = @timeline.load is none and not @timeline.gaps.is_empty()
+    may_be_off = is_turning and is_in_question and watts * 4 < @highest_load
+    @timeline.load = if may_be_off { none } else { usable(watts) }
     @last_load = watts
-    @timeline.load = usable(watts)
+    @highest_load = max(@highest_load, watts)
   } else if @may_be_up {
     @timeline.load = none
   }
