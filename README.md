@@ -66,14 +66,14 @@ The plan's last table is **Check the charger before changing the bank**. A dead 
 sound bank look weak, and the log can't say which failed. So it lists each site where a shutdown in
 the replayed days took the present bank's maximum below half of the minimum that it had just before,
 even if the plan gives it another bank. Only a later test, or the bank leaving, clears that sooner.
-It misses a charger that fails by smaller steps, or before its bank has proved much, or whose bank's
-minimum had lapsed. Once the shutdown is older than the replayed days, the warning goes and the low
-limits stay.
+It misses a charger that fails by smaller steps, or at a bank that had proved little in the 180 days
+before. Once the shutdown is older than the replayed days, the warning goes and the low limits stay.
 
 It exits with 1 if it refuses the input, with 2 for a wrong option or a file that it can't use, and
 with 3 if output was lost. Every run goes through the whole remembered log. For 3,000 sites and
 two years of cuts, that takes up to 12 seconds and 3 GB. A plan for over a thousand new banks, or for
-a whole year, can take twice as long.
+a whole year, can take twice as long, and trying stand-ins can double a plan's time again. Trying
+them one at a time on a small network adds up to a tenth of a second for 30 days.
 
 ## The files
 All are CSV with a header, and numbers are whole, with no commas.
@@ -164,8 +164,8 @@ a site that the plan hasn't already changed.
 - That no other choice of sites for the new banks saves more, against trying them all on small
   networks. If a route has too many weak sites to try every choice, which takes more than 12, the
   plan says so. That's before any used bank stands in.
-- That a stand-in is found when there's one that helps, and that placing the new banks first is done
-  right, against a plain model on small networks.
+- On small networks, that a plan loses no more than a plain model does by placing the new banks
+  first, or by sending any one stand-in that would be down no longer than the new bank.
 - Which used bank is sent to that site, the advice on tests and chargers, and all the printed
   reports, which round the limits outward.
 - That repeated or reordered logs change nothing, and that the memory survives a crash, a power
