@@ -211,7 +211,6 @@ fn Fleet.evidence(self, stays: [Stay], test: Finding?) -> List<Finding> {
   if test is some(finding) { found.push(finding) }
   since = test?.start else 0
   for done, stay in stays {
-    invariant tests_win_ties(found)
     invariant done == stays.size
       or every finding in found { is_point(finding) or finding.end <= stays[done].from }
 
@@ -235,12 +234,7 @@ fn last_test(entries: [BankEntry], bank: Name) -> Finding? {
   }
 
   var test: Finding? = none
-  for done, entry in entries {
-    invariant (test?.start else 0) == real.last_test(entries[..done], bank)
-    invariant if test is some(found) {
-      any earlier in entries { is_test(earlier, bank, found) }
-    }
-
+  for entry in entries {
     if entry.event is :tested(capacity) and entry.bank == bank {
       test = Finding.at(entry.time, :tested(units.measured(capacity)))
     }

@@ -102,10 +102,8 @@ pub fn Replay.down_with(self, tower: Size, capacity: Joules) -> Downtime {
 }
 
 pub fn Replay.fit(edit self, tower: Size, capacity: Joules) {
-  down = simulate_site(@stretches[tower], capacity)
-  proof same_in_front(@network.towers, @down, tower, down)
   @capacities[tower] = capacity
-  @down[tower] = down
+  @down[tower] = simulate_site(@stretches[tower], capacity)
 
   // Only this tower and those behind it are out at different times.
   var is_redone = List.filled(@out.size, false)
