@@ -87,7 +87,13 @@ pub fn Fleet.new(records: Records) -> Fleet {
     _ = fleet.timelines.get_or_insert(listing.site, Timeline.new())
   }
 
-  for Rating { bank, rated_wh } in records.banks.sorted_by(rating => rating.bank[..]) {
+  ratings = records.banks.sorted_by(rating => rating.bank[..])
+  for done, Rating { bank, rated_wh } in ratings {
+    // Without this, only a long search finds the proof.
+    invariant every rating in ratings[..done] {
+      fleet.limits.get(rating.bank)?.rated == 3600 * rating.rated_wh
+    }
+
     if fleet.limits.has(bank) { fail Refusal { reason: "{bank} is listed twice" } }
     stays = history.stays.get(bank) else []
     fleet.limits[bank] = fleet.limits_of(bank, units.joules(rated_wh), stays, records.log)
