@@ -166,7 +166,7 @@ a site that the plan hasn't already changed.
   plan says so. That's before any used bank stands in.
 - On small networks, that a plan loses no more than a plain model does by placing the new banks
   first, or by sending any one stand-in that would be down no longer than the new bank.
-- Which used bank is sent to that site, the advice on tests and chargers, and all the printed
-  reports, which round the limits outward.
+- Which used bank goes to a site that was picked, the advice on tests and chargers, and all the
+  printed reports, which round the limits outward.
 - That repeated or reordered logs change nothing, and that the memory survives a crash, a power
   loss and two runs at once. A damaged one is refused.
