@@ -1,9 +1,9 @@
 # Notes
 
 ## Open questions
-- **Should a site that's still down lose minutes if its `mains_off` was lost?** Its shutdown then
-  came while the log says that it had power, so the log has no cut to replay. Here it's listed as
-  still down, and the time is left out as a gap, as it would be once the mains came back.
+- **Should a new charger count for the time before a site's first charger reading?** The replay has
+  always taken a spell of power with no reading as unknown, and the bank as full after it. Here that
+  stays so, since a new charger could otherwise lose more minutes than the old one.
 
 ## Rules that must always hold
 1. A cut that my batteries survived proves a minimum, and only that. It never lowers their maximum.
@@ -17,10 +17,15 @@
 5. A tower's lost minutes count once, even when several of its relays fail together, or it and its
    relay are both still down.
 6. The plan uses no more new banks than I have. It never loses more minutes than placing them first,
-   where they save the most, would. It counts a used bank for no more than it has proved.
+   where they save the most, would without chargers. It counts a used bank for no more than it has
+   proved.
 7. Reading a log twice or out of order changes nothing, and a run that fails loses nothing that was
    remembered.
 8. A site's silence never adds to what its bank has proved.
+9. The plan uses no more chargers than I have, and counts none for more than its site's bank can take.
+10. Chargers change no bank's limits or move, and all the savings still add up to the difference
+    between the totals.
+11. Every second that's still lost is blamed on exactly one site and one cause.
 
 ## Other rules
 **The log**
@@ -41,6 +46,8 @@
 - Nothing is learned before a site's first mains row, or without its load and charger readings.
 - A cut that's still going on counts only as far as the site's last row. But if the site is still
   down, the plan replays it up to the whole log's last row, at the load that it last drew.
+- A site that's still down loses no minutes if its `mains_off` was lost, since the log has no cut to
+  replay. It's listed as still down, and the time is left out as a gap.
 - A shutdown that's missing from the log can't be noticed, unless the bank outlasts its maximum. The
   bank is credited with the whole cut.
 - A load read while the site is down, and a repeated shutdown, are ignored. In the second when a site
@@ -87,3 +94,23 @@
   the replayed days or has proved less than half of its rating.
 - A warning about a charger changes no limit or move. It shows the minimum as it was at the time,
   even if that has since lapsed or was in doubt. A bank that's taken out and put back has left.
+
+**New chargers**
+- They go after the banks, one at a time, each where it saves the most seconds on top of every
+  earlier move. Ties go to the site that relays for more, then by name.
+- One offers `--watts`, or half the rating of the bank that its site ends up with if that's less,
+  rounded down. That's the rating even for a used bank that's counted at its minimum.
+- A site can only get one if it ends up with a bank, and its latest charger reading is below that.
+  None goes where it saves nothing, no site gets two, and old chargers aren't moved.
+- The replay uses that figure, or the reading at the time if that's higher.
+- Spares, tests and charger warnings are as they would be without them.
+- With no chargers, `--watts` can be any whole number, and is ignored.
+
+**Why minutes are still lost**
+- A second that a tower is out is blamed on the site nearest the link, of those on its route that
+  are down then. The cause is "Cut too long" if that site would be down even had its bank been full
+  when the cut began, and otherwise "Not recharged".
+- Here a cut is an unbroken spell with neither mains nor generator. A bank is still full at the start
+  of the replayed days and after a gap, so what's lost in the rest of such a cut is "Cut too long".
+- Each cell is rounded from its own seconds, so a site can be listed with two zeros, and a column
+  can differ from its "(all)".
