@@ -1,4 +1,4 @@
-// Replays the recent cuts across the network, to see what other banks would have changed.
+// Replays the recent cuts across the network, to see what other banks or chargers would change.
 part lemmas/replay
 
 import ./capacity { Limits }
@@ -6,14 +6,15 @@ import ./downtime { Downtime }
 import ./fleet { Fleet }
 import ./network { Network, Tower, counts_once, is_cut_off, is_outage_of, lost_at, lost_service }
 import ./timeline { Stretch }
-import ./units { Joules, Seconds }
+import ./units { Joules, Seconds, Watts }
 
 spec fn is_cut_at(stretch: Stretch, second: Int) -> Bool {
   stretch.supply is :battery(_) | :down(_) and stretch.start <= second < stretch.end
 }
 
 // When a site would have been down, had it begun these stretches with a full bank of this capacity.
-pub fn simulate_site(stretches: [Stretch], capacity: Joules) -> Downtime {
+// `new_charger` is the least that the bank is offered while there's power.
+pub fn simulate_site(stretches: [Stretch], capacity: Joules, new_charger: Watts) -> Downtime {
   proved require timeline.are_in_order(stretches)
   claim never panics
 
@@ -31,7 +32,7 @@ pub fn simulate_site(stretches: [Stretch], capacity: Joules) -> Downtime {
 
     match stretch.supply {
       :charging(charger) => {
-        stored = units.stored(charger, stretch.duration())
+        stored = units.stored(max(charger, new_charger), stretch.duration())
         charge = min(charge + (stored.least + stored.most) / 2, capacity)
       }
       :battery(load) | :down(load) => {
@@ -52,8 +53,9 @@ pub type Replay {
   pub readonly network: Network,
   pub readonly stretches: List<List<Stretch>>,
   pub readonly capacities: List<Joules>,
-  pub readonly down: List<Downtime>,  // For want of its own power.
-  pub readonly out: List<Downtime>,   // For want of its own or a relay's.
+  pub readonly new_chargers: List<Watts>,  // It's 0 for a site that keeps its old one.
+  pub readonly down: List<Downtime>,       // For want of its own power.
+  pub readonly out: List<Downtime>,        // For want of its own or a relay's.
 }
   claim @down.size == @network.towers.size and @out.size == @down.size
   claim every tower in 0..@out.size {
@@ -62,11 +64,12 @@ pub type Replay {
     }
   }
 
-  // Each tower's downtime is what its own cuts do to the bank that it has now.
+  // Each tower's downtime is what its own cuts do to the bank and charger that it has now.
   claim @stretches.size == @down.size and @capacities.size == @down.size
+  claim @new_chargers.size == @down.size
   claim every stretches in @stretches { timeline.are_in_order(stretches) }
   claim every tower in 0..@down.size {
-    @down[tower] == simulate_site(@stretches[tower], @capacities[tower])
+    @down[tower] == simulate_site(@stretches[tower], @capacities[tower], @new_chargers[tower])
   }
 
 // Replays the log from `start`. `assumed` picks a capacity from within a bank's limits.
@@ -81,9 +84,10 @@ pub fn Replay.new(fleet: Fleet, start: Seconds, assumed: fn(Limits) -> Joules) -
     }
   })
 
-  down = List.filled_by(towers.size, tower => simulate_site(stretches[tower], capacities[tower]))
+  new_chargers = List.filled(towers.size, Watts(0))
+  down = List.filled_by(towers.size, tower => simulate_site(stretches[tower], capacities[tower], 0))
   out = fleet.network.out_of_service(down)
-  Replay { network: fleet.network, stretches, capacities, down, out }
+  Replay { network: fleet.network, stretches, capacities, new_chargers, down, out }
 }
 
 // The service that was lost, in tower-seconds.
@@ -98,12 +102,25 @@ pub fn Replay.lost(self) -> Int {
 }
 
 pub fn Replay.down_with(self, tower: Size, capacity: Joules) -> Downtime {
-  simulate_site(@stretches[tower], capacity)
+  simulate_site(@stretches[tower], capacity, @new_chargers[tower])
+}
+
+pub fn Replay.down_with_charger(self, tower: Size, watts: Watts) -> Downtime {
+  simulate_site(@stretches[tower], @capacities[tower], watts)
 }
 
 pub fn Replay.fit(edit self, tower: Size, capacity: Joules) {
+  @equip(tower, capacity, @new_chargers[tower])
+}
+
+pub fn Replay.fit_charger(edit self, tower: Size, watts: Watts) {
+  @equip(tower, @capacities[tower], watts)
+}
+
+fn Replay.equip(edit self, tower: Size, capacity: Joules, new_charger: Watts) {
   @capacities[tower] = capacity
-  @down[tower] = simulate_site(@stretches[tower], capacity)
+  @new_chargers[tower] = new_charger
+  @down[tower] = simulate_site(@stretches[tower], capacity, new_charger)
 
   // Only this tower and those behind it are out at different times.
   var is_redone = List.filled(@out.size, false)
@@ -128,7 +145,20 @@ pub fn Replay.saving(self, tower: Size, capacity: Joules) -> Int {
     == lost_service(@network.towers, @down)
       - lost_service(@network.towers, @down.with_item_at(tower, @down_with(tower, capacity)))
 
-  down = @down_with(tower, capacity)
+  @saving_if_down(tower, @down_with(tower, capacity))
+}
+
+pub fn Replay.charger_saving(self, tower: Size, watts: Watts) -> Int {
+  @saving_if_down(tower, @down_with_charger(tower, watts))
+}
+
+// How much `lost` would fall by if this tower were down at these times instead.
+fn Replay.saving_if_down(self, tower: Size, down: Downtime) -> Int {
+  require tower < @down.size
+  claim result
+    == lost_service(@network.towers, @down)
+      - lost_service(@network.towers, @down.with_item_at(tower, down))
+
   spec towers = @network.towers
   spec after = @down.with_item_at(tower, down)
   proof same_in_front(towers, @down, tower, down)

@@ -90,3 +90,34 @@ test "a saving is what fitting the bank would save, and a larger bank never lose
     expect kwh(capacity) < before.capacities[tower] or after.lost() <= before.lost()
   }
 }
+
+// The minutes that a bank of 6 kWh loses at a site that's given this charger.
+fn lost_with_charger(rows: [Text], watts: Watts) -> Int {
+  fleet = fleet_of("A, B,A", "x,6000", [install(0, "A", "x"), rows.join("")])
+  before = Replay.new(fleet, 0, limits => limits.at_most)
+  var after = copy before
+  after.fit_charger(0, watts)
+  expect before.charger_saving(0, watts) == before.lost() - after.lost()
+  after.down[0].seconds() / 60
+}
+
+test "a bank stores three quarters of a new charger's offer, from the mains or a generator" {
+  rows = each(
+    cut("A", 10, 16) + cut("A", 17, 23),
+    cut("A", 10, 23) + row(16 * hour, "A,generator_on") + row(17 * hour, "A,generator_off"),
+  )
+
+  expect lost_with_charger([commission("A"), rows], 0) == 270
+  expect lost_with_charger([commission("A"), rows], 4000) == 180
+}
+
+test "a reading that was higher than the new charger's offer still counts" {
+  readings = row(0, "A,charger,4000") + row(17 * hour, "A,charger,400")
+  rows = [row(0, "A,load,1000"), readings, cut("A", 10, 16), cut("A", 18, 24)]
+  expect lost_with_charger(rows, 2000) == 90
+}
+
+test "before the first charger reading, a bank is full after any power, whatever its charger" {
+  readings = row(0, "A,load,1000") + row(20 * hour, "A,charger,400")
+  expect lost_with_charger([readings, cut("A", 10, 16), cut("A", 17, 23)], each(0, 2000)) == 0
+}

@@ -1,4 +1,4 @@
-// Why `Replay.saving` can look at just the towers behind the one that changes.
+// Why `Replay.saving_if_down` can look at just the towers behind the one that changes.
 part of replay
 
 // Whether the walk has to look at this tower: it's the first, or its relay's outages have changed.
