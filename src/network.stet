@@ -91,6 +91,13 @@ pub fn Network.count_behind(self, tower: Size) -> Int {
   count
 }
 
+// Whether one of these towers is on the other's route.
+pub fn Network.share_route(self, a: Size, b: Size) -> Bool {
+  var at = max(a, b)
+  while at > min(a, b) { at = @towers[at].relay else return false }
+  at == min(a, b)
+}
+
 // Whether this tower, or any relay on its route, was down in this second.
 pub spec fn is_cut_off(towers: [Tower], down: [Downtime], tower: Int, second: Int) -> Bool {
   decreases tower

@@ -1,4 +1,4 @@
-// Decides what to do with the banks.
+// Decides what to do with the banks, and then with the new chargers.
 //
 // A bank that's in service gets the benefit of the doubt, and is counted at its maximum, so that
 // scarce banks go only where the old ones are known to be too weak. A used bank that's moved
@@ -11,9 +11,20 @@ import ./network
 import ./placement { Placement }
 import ./replay { Replay }
 import ./stand_ins { Offer }
-import ./units { Joules, Seconds }
+import ./units { Joules, Seconds, Watts }
+import ./upgrades { Upgrade }
 
-pub data Request { new_banks: Size, new_capacity: Joules, days: Size }
+pub data Request {
+  new_banks: Size,
+  new_capacity: Joules,
+  days: Size,
+  new_chargers: Size = 0,
+  charger_watts: Watts = 0,
+}
+
+fn Request.without_chargers(self) -> Request {
+  Request { new_banks: @new_banks, new_capacity: @new_capacity, days: @days }
+}
 
 // A saving is in tower-seconds, and is on top of those of the moves before it.
 pub data Move { tower: Size, takes_out: Name?, saving: Int }
@@ -30,9 +41,10 @@ pub data Plan {
   replacements: List<Move>,
   is_best: Bool,
   reuses: List<Reuse>,
+  upgrades: List<Upgrade> = [],
   spares: List<Spare>,
   inspections: List<Inspection>,  // Of the sites that keep their banks.
-  replayed: ProofOnly<Replay>,    // The replay with every move made.
+  replayed: Replay,               // The replay with every move made.
 }
 
 spec fn saved_by(moves: [Move]) -> Int { moves.sum(move => move.saving) }
@@ -101,6 +113,28 @@ const most_sites_for_trials = 20
 const most_trials = 100
 
 pub fn make(fleet: Fleet, request: Request) -> Plan {
+  var plan = place_banks(fleet, request.without_chargers())
+  if request.new_chargers == 0 { return plan }
+
+  ratings = ratings_after(plan, fleet, request)
+  plan.upgrades =
+    upgrades.place(edit plan.replayed, fleet, ratings, request.new_chargers, request.charger_watts)
+  plan.lost_after = plan.replayed.lost()
+  plan
+}
+
+// The rating of the bank that each tower ends up with, or 0 if it has none.
+fn ratings_after(plan: Plan, fleet: Fleet, request: Request) -> List<Joules> {
+  var ratings: List<Joules> = fleet.network.towers.map(tower => {
+    fleet.history.placement.bank_at(tower.name).map(bank => fleet.limits[bank].rated) else 0
+  })
+
+  for move in plan.replacements { ratings[move.tower] = request.new_capacity }
+  for reuse in plan.reuses { ratings[reuse.move.tower] = fleet.limits[reuse.bank].rated }
+  ratings
+}
+
+fn place_banks(fleet: Fleet, request: Request) -> Plan {
   claim is_sound(result, fleet, request)
 
   // No plan loses more than placing the new banks first would, and on a tie it's that plan.
@@ -161,7 +195,7 @@ fn plan_with(today: Draft, request: Request, offers: [Offer]) -> Plan {
     reuses,
     spares: draft.spares(),
     inspections: inspection.list(today.fleet, draft.replay, draft.changed),
-    replayed: proof_only(draft.replay),
+    replayed: draft.replay,
   }
 }
 
