@@ -9,7 +9,7 @@ import ./memory { News }
 import ./network
 import ./plan { Request }
 import ./report
-import ./units { WattHours }
+import ./units { WattHours, Watts }
 
 // Learns how long each tower's batteries last from ordinary power cuts.
 data Options {
@@ -20,7 +20,7 @@ data Options {
 type Command =
   | learn(logs: List<cli.File>, Learn)  // read new events, and update each bank's limits
   | banks                               // show each bank's limits
-  | plan(Planning)                      // replay recent cuts, and say where banks should go
+  | plan(Planning)                      // replay recent cuts, and place banks and chargers
 
 data Learn {
   sites: cli.File?,        // the full list of sites, in place of the remembered one
@@ -29,14 +29,22 @@ data Learn {
 }
 
 data Planning {
-  new: Size,            // how many new banks there are
+  new: Size = 0,        // how many new banks there are
   size: WattHours = 0,  // each new bank's usable capacity
+  chargers: Size = 0,   // how many new chargers there are
+  watts: Int = 0,       // each new charger's power, from 1 to a million
   days: Size = 30,      // how many days of cuts to replay
-} where new == 0 or size > 0, "--new needs a --size", days > 0, "--days has to be at least 1"
+}
+  where new == 0 or size > 0, "--new needs a --size",
+    days > 0, "--days has to be at least 1",
+    chargers == 0 or 1 <= watts <= 1_000_000, "--chargers needs --watts, from 1 to a million"
 
 Options is cli.Cli { command as "COMMAND" }
 Learn is cli.Cli
-Planning is cli.Cli { new as "--new COUNT", size as "--size WH" }
+
+Planning is cli.Cli {
+  new as "--new COUNT", size as "--size WH", chargers as "--chargers COUNT", watts as "--watts W"
+}
 
 // How far a site's clock may be ahead of this computer's.
 const clock_slack = 24h
@@ -68,6 +76,8 @@ fn plan_report(known: Fleet, options: Planning) -> Text {
     new_banks: options.new,
     new_capacity: units.joules(options.size),
     days: options.days,
+    new_chargers: options.chargers,
+    charger_watts: if options.chargers > 0 { Watts(options.watts) } else { 0 },
   }
 
   report.planned(known, request, plan.make(known, request))

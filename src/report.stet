@@ -93,7 +93,7 @@ pub fn planned(fleet: Fleet, request: Request, plan: Plan) -> Text {
   }
 
   text += still_down(fleet) + unread_cuts(fleet, plan)
-  text += replacements(fleet, request, plan) + reuses(fleet, plan)
+  text += replacements(fleet, request, plan) + reuses(fleet, plan) + upgrades(fleet, request, plan)
   text + spares(fleet, plan) + inspections(fleet, plan) + collapses(fleet, plan)
 }
 
@@ -137,12 +137,16 @@ fn replacements(fleet: Fleet, request: Request, plan: Plan) -> Text {
   unused = request.new_banks - plan.replacements.size
   if not plan.is_best {
     text += "\nA route has too many weak sites to try every choice, so a better one may exist.\n"
-  } else if unused > 0 {
-    text += "\nKeep {unused.with_noun("new bank", "new banks")} back: "
-    text += "no other site is known to gain from one.\n"
+  } else {
+    text += keep_back(unused, "new bank")
   }
 
   text
+}
+
+fn keep_back(unused: Int, noun: Str) -> Text {
+  if unused == 0 { return "" }
+  "\nKeep {unused.with_noun(noun, "{noun}s")} back: no other site is known to gain from one.\n"
 }
 
 fn reuses(fleet: Fleet, plan: Plan) -> Text {
@@ -157,6 +161,29 @@ fn reuses(fleet: Fleet, plan: Plan) -> Text {
     "lrlrlrr",
     rows,
   )
+}
+
+fn upgrades(fleet: Fleet, request: Request, plan: Plan) -> Text {
+  rows: List<List<Text>> = List.filled_by(plan.upgrades.size, at => {
+    upgrade = plan.upgrades[at]
+    [
+      "{at + 1}",
+      fleet.network.towers[upgrade.tower].name,
+      "{fleet.network.count_behind(upgrade.tower)}",
+      upgrade.has.with_commas(),
+      upgrade.offers.with_commas(),
+      minutes(upgrade.saving),
+    ]
+  })
+
+  text = section(
+    "Fit new {request.charger_watts.with_commas()} W chargers, in this order",
+    ["Rank", "Site", "Relays for", "Has (W)", "Offers (W)", "Saves (min)"],
+    "rlrrrr",
+    rows,
+  )
+
+  text + keep_back(request.new_chargers - plan.upgrades.size, "new charger")
 }
 
 fn spares(fleet: Fleet, plan: Plan) -> Text {
