@@ -103,6 +103,11 @@ pub fn Downtime.seconds(self) -> Int {
   total
 }
 
+// How many of these seconds aren't also in the other.
+pub fn Downtime.seconds_outside(self, other: Downtime) -> Int {
+  @union(other).seconds() - other.seconds()
+}
+
 // A run of seconds that are all covered adds its length to the count, and a gap adds nothing.
 proof fn count_run(spans: [Span], from: Int, to: Int, is_covered: Bool) {
   require 0 <= from <= to

@@ -1,4 +1,5 @@
 // Checks plans for generated regions on a poor grid, against a model that steps through the day.
+import ./blame { Loss }
 import ./fleet { Fleet }
 import ./helpers { fleet_of, hour, install, row }
 import ./plan { Plan, Request }
@@ -181,4 +182,46 @@ test "each charger goes where the model saves the most, and no bank's move chang
   expect expected
     == made.upgrades.map(up => (site_of(fleet, up.tower), Int(up.has), Int(up.offers), up.saving))
   expect made.lost_before == without.lost_before and made.lost_after == lost(sites, kits)
+}
+
+// Whether the site would be down in this step, if the day had begun with its cut and a full bank.
+fn outlasts_full_bank(site: Site, kit: Kit, now: Int) -> Bool {
+  var needed = 0
+  for earlier in reverse 0..now + 1 {
+    if site.power[earlier / steps_per_hour] is :mains | :generator { break }
+    needed += site.load(earlier / steps_per_hour)
+  }
+
+  needed > kit.capacity
+}
+
+test "each step that a tower is out is blamed on the site and the cause that the model finds" (
+  sites: Sites,
+  store: Store,
+  banks: Few,
+  chargers: Few,
+) {
+  fleet = region(sites, store)
+  made = plan_for(fleet, banks, chargers, 3)
+  var kits = kits_after(sites, fleet, made), expected = List.filled(sites.size, Loss {})
+  for up in made.upgrades {
+    kits[site_of(fleet, up.tower)].new_charger = up.offers / 1000
+  }
+
+  down = List.filled_by(sites.size, at => down_steps(sites[at], kits[at]))
+  for tower in 0..sites.size {
+    on_route = route(sites, tower)
+    for now in 0..hours * steps_per_hour {
+      site = on_route.first_where(at => down[at][now]) else continue
+      if outlasts_full_bank(sites[site], kits[site], now) {
+        expected[site].cut_too_long += step
+      } else {
+        expected[site].not_recharged += step
+      }
+    }
+  }
+
+  blamed = blame.by_site(made.replayed)
+  for tower, loss in blamed { expect loss == expected[site_of(fleet, tower)] }
+  expect blamed.sum(loss => loss.total()) == made.lost_after
 }

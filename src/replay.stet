@@ -13,8 +13,14 @@ spec fn is_cut_at(stretch: Stretch, second: Int) -> Bool {
 }
 
 // When a site would have been down, had it begun these stretches with a full bank of this capacity.
-// `new_charger` is the least that the bank is offered while there's power.
-pub fn simulate_site(stretches: [Stretch], capacity: Joules, new_charger: Watts) -> Downtime {
+// `new_charger` is the least that the bank is offered while there's power. If it `fills_at_once`,
+// any power at all fills it, so it begins every cut full.
+pub fn simulate_site(
+  stretches: [Stretch],
+  capacity: Joules,
+  new_charger: Watts,
+  fills_at_once: Bool = false,
+) -> Downtime {
   proved require timeline.are_in_order(stretches)
   claim never panics
 
@@ -31,6 +37,7 @@ pub fn simulate_site(stretches: [Stretch], capacity: Joules, new_charger: Watts)
     invariant done == stretches.size or down.latest_start() <= stretches[done].start
 
     match stretch.supply {
+      :charging(_) if fills_at_once => charge = capacity
       :charging(charger) => {
         stored = units.stored(max(charger, new_charger), stretch.duration())
         charge = min(charge + (stored.least + stored.most) / 2, capacity)
@@ -107,6 +114,11 @@ pub fn Replay.down_with(self, tower: Size, capacity: Joules) -> Downtime {
 
 pub fn Replay.down_with_charger(self, tower: Size, watts: Watts) -> Downtime {
   simulate_site(@stretches[tower], @capacities[tower], watts)
+}
+
+// When a tower would be down even if its bank had been full as each cut began.
+pub fn Replay.down_from_full(self, tower: Size) -> Downtime {
+  simulate_site(@stretches[tower], @capacities[tower], @new_chargers[tower], fills_at_once: true)
 }
 
 pub fn Replay.fit(edit self, tower: Size, capacity: Joules) {
