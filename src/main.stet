@@ -34,6 +34,7 @@ data Planning {
   chargers: Size = 0,   // how many new chargers there are
   watts: Int = 0,       // each new charger's power, from 1 to a million
   days: Size = 30,      // how many days of cuts to replay
+  why: Bool,            // say which sites and causes are behind the minutes that are still lost
 }
   where new == 0 or size > 0, "--new needs a --size",
     days > 0, "--days has to be at least 1",
@@ -80,7 +81,7 @@ fn plan_report(known: Fleet, options: Planning) -> Text {
     charger_watts: if options.chargers > 0 { Watts(options.watts) } else { 0 },
   }
 
-  report.planned(known, request, plan.make(known, request))
+  report.planned(known, request, plan.make(known, request), says_why: options.why)
 }
 
 fn run(options: Options) -> Text {

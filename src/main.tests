@@ -587,3 +587,91 @@ test "a charger that would be no stronger than the old ones is kept back" with s
       """
   })
 }
+
+test "lost minutes are blamed on the site nearest the link, by cause" with scenarios {
+  with_poor_grid(() => {
+    expect output("plan --why") == """
+      Replayed the cuts from 2026-11-03 02:00 to 2026-12-03 02:00.
+      Tower-minutes lost: 1,830 with today's banks, and 1,830 with this plan.
+
+      Still lost with this plan
+      Site   Relays for  Not recharged (min)  Cut too long (min)
+      Soba            1                1,080                 240
+      Zaria           0                  270                   0
+      Kudan           0                  180                   0
+      Giwa            0                    0                  60
+      (all)           -                1,530                 300
+      """
+  })
+}
+
+test "what's still lost is blamed with every move made" with scenarios {
+  with_poor_grid(() => {
+    expect output("plan --new 1 --size 10000 --chargers 4 --watts 6000 --why") == """
+      Replayed the cuts from 2026-11-03 02:00 to 2026-12-03 02:00.
+      Tower-minutes lost: 1,830 with today's banks, and 270 with this plan.
+
+      Fit new 10,000 Wh banks, in this order
+      Rank  Site  Relays for  Take out      Holds (Wh)  Saves (min)
+         1  Soba           1  B1        7,025 to 8,000          156
+
+      Move used banks, in this order
+      Bank  Proved (Wh)  To    Relays for  Take out      Holds (Wh)  Saves (min)
+      B1          7,025  Giwa           0  B2        1,900 to 2,100          144
+
+      Fit new 6,000 W chargers, in this order
+      Rank  Site   Relays for  Has (W)  Offers (W)  Saves (min)
+         1  Soba            1    1,000       5,000        1,080
+         2  Zaria           0    2,000       6,000          180
+
+      Keep 2 new chargers back: no other site is known to gain from one.
+
+      Still lost with this plan
+      Site   Relays for  Not recharged (min)  Cut too long (min)
+      Kudan           0                  180                   0
+      Zaria           0                   90                   0
+      (all)           -                  270                   0
+
+      Left in the store
+      Bank      Holds (Wh)  Could serve
+      B2    1,900 to 2,100  nowhere that's proved
+      """
+  })
+}
+
+test "a site with no bank, or whose cut has outlasted a full one, has a cut too long"
+    with scenarios {
+  with_tied_sites(() => {
+    expect output("plan --chargers 3 --watts 3000 --why") == """
+      Replayed the cuts from 2026-11-02 21:00 to 2026-12-02 21:00.
+      Tower-minutes lost: 798 with today's banks, and 450 with this plan.
+
+      Sites that are still down
+      Site    Relays for  Since
+      Likoro           0  2026-12-02 11:12
+
+      Fit new 3,000 W chargers, in this order
+      Rank  Site     Relays for  Has (W)  Offers (W)  Saves (min)
+         1  Likoro            0      400       2,000          288
+         2  Turawa            1    1,000       2,000           30
+         3  Hunkuyi           0    1,000       2,000           30
+
+      Still lost with this plan
+      Site     Relays for  Not recharged (min)  Cut too long (min)
+      Likoro            0                    0                 300
+      Dutsen            0                    0                 120
+      Maigana           0                   30                   0
+      (all)             -                   30                 420
+
+      Sites that need a proper test
+      Site   Bank  Holds (Wh)  At stake (min)  Why
+      Shika  B2    0 to 4,000               0  cuts have proved under half of its rating
+      """
+  })
+}
+
+test "if nothing is still lost, there's no table to say why" with scenarios {
+  with_used_bank(() => {
+    expect output("plan --new 1 --size 9600 --why") == output("plan --new 1 --size 9600")
+  })
+}

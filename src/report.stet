@@ -1,5 +1,6 @@
 // Words and lays out what the commands print.
 import unicode { Align }
+import ./blame { Loss }
 import ./capacity { Limits }
 import ./chargers
 import ./fleet { Fleet }
@@ -79,7 +80,7 @@ fn endurance(fleet: Fleet, bank: Name, limits: Limits) -> Text? {
   "{hours_and_minutes(shortest)} to {hours_and_minutes(longest)}"
 }
 
-pub fn planned(fleet: Fleet, request: Request, plan: Plan) -> Text {
+pub fn planned(fleet: Fleet, request: Request, plan: Plan, says_why: Bool = false) -> Text {
   if fleet.timelines.all((_, site) => site.is_empty(fleet.now)) {
     return "There are no cuts to replay yet.\n{still_down(fleet)}{inspections(fleet, plan)}"
   }
@@ -94,6 +95,7 @@ pub fn planned(fleet: Fleet, request: Request, plan: Plan) -> Text {
 
   text += still_down(fleet) + unread_cuts(fleet, plan)
   text += replacements(fleet, request, plan) + reuses(fleet, plan) + upgrades(fleet, request, plan)
+  if says_why { text += still_lost(fleet, plan) }
   text + spares(fleet, plan) + inspections(fleet, plan) + collapses(fleet, plan)
 }
 
@@ -184,6 +186,28 @@ fn upgrades(fleet: Fleet, request: Request, plan: Plan) -> Text {
   )
 
   text + keep_back(request.new_chargers - plan.upgrades.size, "new charger")
+}
+
+fn still_lost(fleet: Fleet, plan: Plan) -> Text {
+  var blamed = List<(Size, Loss)>(), all = Loss {}
+  for tower, loss in blame.by_site(plan.replayed) {
+    if loss.total() > 0 { blamed.push((tower, loss)) }
+    all = all.plus(loss)
+  }
+
+  if blamed.is_empty() { return "" }
+  towers = fleet.network.towers
+  blamed.sort_by(((tower, loss)) => (-loss.total(), towers[tower].name[..]))
+  rows = blamed.map(((tower, loss)) => {
+    loss_cells(towers[tower].name, "{fleet.network.count_behind(tower)}", loss)
+  })
+
+  header: List<Text> = ["Site", "Relays for", "Not recharged (min)", "Cut too long (min)"]
+  section("Still lost with this plan", header, "lrrr", rows + [loss_cells("(all)", "-", all)])
+}
+
+fn loss_cells(site: Str, relays_for: Str, loss: Loss) -> List<Text> {
+  [site, relays_for, minutes(loss.not_recharged), minutes(loss.cut_too_long)]
 }
 
 fn spares(fleet: Fleet, plan: Plan) -> Text {

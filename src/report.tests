@@ -254,3 +254,16 @@ test "the plan warns of the last shutdown that took a bank below half of what it
   text = plan_text(fleet_of("A,", "x,10000 y,10000", rows), days)
   expect table_rows(text, charger_title) == expected
 }
+
+test "sites are blamed in order of their seconds and then by name, and each cell is rounded alone" {
+  rows = [("A", 20), ("B", 25), ("C", 20), ("D", 29)].map(((site, seconds)) => {
+    commission(site) + row(hour, "{site},mains_off") + row(hour + seconds, "{site},mains_on")
+  })
+
+  // C comes before A in the network.
+  fleet = fleet_of("A,R B, C, D, R,", "", rows)
+  request = Request { new_banks: 0, new_capacity: 0, days: 30 }
+  text = planned(fleet, request, plan.make(fleet, request), says_why: true)
+  expect table_rows(text, "Still lost with this plan")
+    == ["D 0 0 0", "B 0 0 0", "A 0 0 0", "C 0 0 0", "(all) - 0 2"]
+}
