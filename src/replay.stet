@@ -58,7 +58,7 @@ pub fn simulate_site(
 // Each list has an item for each of the network's towers.
 pub type Replay {
   pub readonly network: Network,
-  pub readonly stretches: List<List<Stretch>>,
+  pub readonly stretches: Frozen<List<List<Stretch>>>,  // Every copy of a replay shares these.
   pub readonly capacities: List<Joules>,
   pub readonly new_chargers: List<Watts>,  // It's 0 for a site that keeps its old one.
   pub readonly down: List<Downtime>,       // For want of its own power.
@@ -94,7 +94,14 @@ pub fn Replay.new(fleet: Fleet, start: Seconds, assumed: fn(Limits) -> Joules) -
   new_chargers = List.filled(towers.size, Watts(0))
   down = List.filled_by(towers.size, tower => simulate_site(stretches[tower], capacities[tower], 0))
   out = fleet.network.out_of_service(down)
-  Replay { network: fleet.network, stretches, capacities, new_chargers, down, out }
+  Replay {
+    network: fleet.network,
+    stretches: Frozen.of(stretches),
+    capacities,
+    new_chargers,
+    down,
+    out,
+  }
 }
 
 // The service that was lost, in tower-seconds.
