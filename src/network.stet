@@ -1,4 +1,6 @@
 // The towers, and which relays for which. A tower serves only while it and all its relays are up.
+part lemmas/network
+
 import csv
 import ./downtime { Downtime }
 import ./input { Name, Refusal }
@@ -91,10 +93,29 @@ pub fn Network.count_behind(self, tower: Size) -> Int {
   count
 }
 
+// Whether the site is this tower, or a relay between it and the link.
+pub spec fn is_on_route(towers: [Tower], site: Int, tower: Int) -> Bool {
+  decreases tower
+  claim if result { 0 <= site <= tower < towers.size }
+
+  if not (0 <= tower < towers.size) { return false }
+  site == tower
+    or (towers[tower].relay is some(relay) and relay < tower and is_on_route(towers, site, relay))
+}
+
 // Whether one of these towers is on the other's route.
 pub fn Network.share_route(self, a: Size, b: Size) -> Bool {
+  require max(a, b) < @towers.size
+  claim result == is_on_route(@towers, min(a, b), max(a, b))
+
   var at = max(a, b)
-  while at > min(a, b) { at = @towers[at].relay else return false }
+  while at > min(a, b) {
+    invariant at < @towers.size
+    invariant is_on_route(@towers, min(a, b), at) == is_on_route(@towers, min(a, b), max(a, b))
+
+    at = @towers[at].relay else return false
+  }
+
   at == min(a, b)
 }
 
@@ -126,6 +147,12 @@ pub spec fn lost_at(towers: [Tower], down: [Downtime], tower: Int) -> Int {
 // The service that's lost across the network, in tower-seconds.
 pub spec fn lost_service(towers: [Tower], down: [Downtime]) -> Int {
   range_list(0, towers.size).sum(tower => lost_at(towers, down, tower))
+}
+
+// How much less is lost if a site is down at these times instead.
+pub spec fn saved_if_down(towers: [Tower], down: [Downtime], site: Int, new: Downtime) -> Int {
+  if not (0 <= site < down.size) { return 0 }
+  lost_service(towers, down) - lost_service(towers, down.with_item_at(site, new))
 }
 
 // Whether these are just the seconds in which a tower is cut off.

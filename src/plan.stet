@@ -83,10 +83,44 @@ spec fn is_sound(plan: Plan, fleet: Fleet, request: Request) -> Bool {
     // A used bank is counted for no more than it has proved, whether it's moved or kept as a spare.
     and (every reuse in plan.reuses { is_modest(reuse, fleet, plan.replayed) })
     and (every spare in plan.spares { is_enough(spare, fleet, plan.replayed) })
+    // No charger has been placed yet.
+    and plan.upgrades.is_empty()
+    and upgrades.are_fitted([], plan.replayed)
     // The savings add up, so none is claimed twice.
     and plan.lost_after == loss(plan.replayed)
     and plan.lost_before - plan.lost_after
       == saved_by(plan.replacements) + saved_by_reuses(plan.reuses)
+}
+
+// Whether a tower ends up with a bank of this rating.
+spec fn is_rated_after(
+  plan: Plan,
+  fleet: Fleet,
+  request: Request,
+  tower: Size,
+  rated: Int,
+) -> Bool {
+  if any reuse in plan.reuses { reuse.move.tower == tower } {
+    any reuse in plan.reuses {
+      reuse.move.tower == tower and fleet.limits.get(reuse.bank)?.rated == rated
+    }
+  } else if any move in plan.replacements { move.tower == tower } {
+    request.new_capacity == rated
+  } else {
+    fleet.network.towers.get(tower) is some(site)
+      and fleet.history.placement.bank_at(site.name) is some(bank)
+      and fleet.limits.get(bank)?.rated == rated
+  }
+}
+
+// Whether the plans differ only in their chargers, and in what those save.
+spec fn has_same_banks(plan: Plan, other: Plan) -> Bool {
+  plan.replayed.capacities == other.replayed.capacities and identical(plan, Plan {
+    ..other,
+    upgrades: plan.upgrades,
+    lost_after: plan.lost_after,
+    replayed: plan.replayed,
+  })
 }
 
 spec fn is_better_or_same(plan: Plan, other: Plan) -> Bool {
@@ -101,6 +135,7 @@ type Draft {
   placement: Placement,
   changed: Set<Size> = Set(),
 }
+  claim every watts in @replay.new_chargers { watts == 0 }
 
 fn Draft.new(fleet: Fleet, days: Size) -> Draft {
   start = max(fleet.now - min(days, fleet.now.ceil_div(seconds_per_day)) * seconds_per_day, 0)
@@ -113,25 +148,55 @@ const most_sites_for_trials = 20
 const most_trials = 100
 
 pub fn make(fleet: Fleet, request: Request) -> Plan {
+  // Chargers change no bank's move, or any advice about one.
+  claim has_same_banks(result, place_banks(fleet, request.without_chargers()))
+  claim result.lost_after <= place_banks(fleet, request.without_chargers()).lost_after
+
+  // There are no more chargers than I have, and the replay counts just those.
+  claim result.upgrades.size <= request.new_chargers and upgrades.are_apart(result.upgrades)
+  claim upgrades.are_fitted(result.upgrades, result.replayed)
+
+  // Each offers what it can give or half of its bank's rating, whichever is less.
+  claim every upgrade in result.upgrades {
+    any rated: Int {
+      is_rated_after(result, fleet, request, upgrade.tower, rated)
+        and upgrade.has < upgrade.offers == min(request.charger_watts, rated / 3600 / 2)
+    }
+  }
+
+  // Each saves something, and all the savings add up.
+  claim every upgrade in result.upgrades { upgrade.saving > 0 }
+  claim result.lost_after == loss(result.replayed)
+  claim result.lost_before - result.lost_after
+    == saved_by(result.replacements)
+      + saved_by_reuses(result.reuses)
+      + upgrades.saved_by(result.upgrades)
+
   var plan = place_banks(fleet, request.without_chargers())
   if request.new_chargers == 0 { return plan }
 
-  ratings = ratings_after(plan, fleet, request)
+  ratings = List.filled_by(fleet.network.towers.size, at => rating_after(plan, fleet, request, at))
   plan.upgrades =
     upgrades.place(edit plan.replayed, fleet, ratings, request.new_chargers, request.charger_watts)
   plan.lost_after = plan.replayed.lost()
+  prove every upgrade in plan.upgrades {
+    is_rated_after(plan, fleet, request, upgrade.tower, ratings[upgrade.tower])
+  }
+
   plan
 }
 
-// The rating of the bank that each tower ends up with, or 0 if it has none.
-fn ratings_after(plan: Plan, fleet: Fleet, request: Request) -> List<Joules> {
-  var ratings: List<Joules> = fleet.network.towers.map(tower => {
-    fleet.history.placement.bank_at(tower.name).map(bank => fleet.limits[bank].rated) else 0
-  })
+// The rating of the bank that a tower ends up with, or 0 if it has none.
+fn rating_after(plan: Plan, fleet: Fleet, request: Request, tower: Size) -> Joules {
+  claim result == 0 or is_rated_after(plan, fleet, request, tower, result)
 
-  for move in plan.replacements { ratings[move.tower] = request.new_capacity }
-  for reuse in plan.reuses { ratings[reuse.move.tower] = fleet.limits[reuse.bank].rated }
-  ratings
+  if plan.reuses.first_where(reuse => reuse.move.tower == tower) is some(reuse) {
+    return fleet.limits[reuse.bank].rated
+  }
+
+  if plan.replacements.any(move => move.tower == tower) { return request.new_capacity }
+  bank = fleet.history.placement.bank_at(fleet.network.towers[tower].name) else return 0
+  fleet.limits[bank].rated
 }
 
 fn place_banks(fleet: Fleet, request: Request) -> Plan {

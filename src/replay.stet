@@ -137,6 +137,11 @@ pub fn Replay.fit_charger(edit self, tower: Size, watts: Watts) {
 }
 
 fn Replay.equip(edit self, tower: Size, capacity: Joules, new_charger: Watts) {
+  claim identical(@network, old @network) and @stretches == old @stretches
+  claim @capacities == (old @capacities).with_item_at(tower, capacity)
+  claim @new_chargers == (old @new_chargers).with_item_at(tower, new_charger)
+  claim @down == (old @down).with_item_at(tower, @down[tower])
+
   @capacities[tower] = capacity
   @new_chargers[tower] = new_charger
   @down[tower] = simulate_site(@stretches[tower], capacity, new_charger)
