@@ -103,9 +103,27 @@ pub fn Downtime.seconds(self) -> Int {
   total
 }
 
+pub spec fn Downtime.count_outside(self, other: Downtime, until: Int) -> Int {
+  decreases until
+
+  if until <= 0 { return 0 }
+  @count_outside(other, until - 1) + Int(@has(until - 1) and not other.has(until - 1))
+}
+
 // How many of these seconds aren't also in the other.
 pub fn Downtime.seconds_outside(self, other: Downtime) -> Int {
+  claim result == @count_outside(other, units.end_of_time)
+
+  proof count_union(self, other, @union(other), units.end_of_time)
   @union(other).seconds() - other.seconds()
+}
+
+pub proof fn count_union(one: Downtime, other: Downtime, both: Downtime, until: Int) {
+  require every second: Int { both.has(second) == (one.has(second) or other.has(second)) }
+  decreases until
+  claim both.count(until) == one.count_outside(other, until) + other.count(until)
+
+  if until > 0 { count_union(one, other, both, until - 1) }
 }
 
 // A run of seconds that are all covered adds its length to the count, and a gap adds nothing.
