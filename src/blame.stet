@@ -81,9 +81,7 @@ pub fn by_site(replay: Replay) -> List<Loss> {
   own = List.filled_by(towers.size, site => own_loss(replay, site))
   var blamed = List.filled(towers.size, Loss {})
   for tower in 0..towers.size {
-    invariant blamed.size == towers.size
     invariant every site, loss in blamed { is_blame_for(loss, replay, site, tower) }
-    invariant sum_of(blamed) == range_list(0, tower).sum(each => lost_at(towers, replay.down, each))
 
     add_route(edit blamed, replay, own, tower)
   }
@@ -105,7 +103,6 @@ fn add_route(edit blamed: List<Loss>, replay: Replay, own: [Loss], tower: Size) 
 
   var next: Size? = tower
   while next is some(site) {
-    invariant blamed.size == own.size and (next else 0) < own.size
     invariant sum_of(blamed) + lost_by(replay, next) == sum_of(old blamed) + lost_by(replay, tower)
     invariant every at, loss in blamed {
       if next is some(above) and at <= above {

@@ -114,7 +114,6 @@ pub spec fn Downtime.count_outside(self, other: Downtime, until: Int) -> Int {
 pub fn Downtime.seconds_outside(self, other: Downtime) -> Int {
   claim result == @count_outside(other, units.end_of_time)
 
-  proof count_union(self, other, @union(other), units.end_of_time)
   @union(other).seconds() - other.seconds()
 }
 

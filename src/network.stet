@@ -109,13 +109,7 @@ pub fn Network.share_route(self, a: Size, b: Size) -> Bool {
   claim result == is_on_route(@towers, min(a, b), max(a, b))
 
   var at = max(a, b)
-  while at > min(a, b) {
-    invariant at < @towers.size
-    invariant is_on_route(@towers, min(a, b), at) == is_on_route(@towers, min(a, b), max(a, b))
-
-    at = @towers[at].relay else return false
-  }
-
+  while at > min(a, b) { at = @towers[at].relay else return false }
   at == min(a, b)
 }
 

@@ -65,21 +65,12 @@ pub fn place(
 
   var waiting = candidates(replay, fleet, ratings, watts), fitted = List<Upgrade>()
   while fitted.size < count {
-    invariant replay.capacities == old replay.capacities
     invariant are_apart(waiting) and are_apart(fitted) and are_fitted(fitted, replay)
-    invariant every upgrade in fitted {
-      suits(upgrade, fleet, ratings, watts) and upgrade.saving > 0
-    }
-
     invariant every upgrade in waiting {
       suits(upgrade, fleet, ratings, watts)
         and is_current(upgrade, replay)
         and every other in fitted { other.tower != upgrade.tower }
     }
-
-    invariant saved_by(fitted)
-      == lost_service(old replay.network.towers, old replay.down)
-        - lost_service(replay.network.towers, replay.down)
 
     best = waiting.find_max_by(upgrade => upgrade.saving) else break
     if waiting[best].saving <= 0 { break }

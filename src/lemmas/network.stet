@@ -23,6 +23,7 @@ pub proof fn saves_apart(
     lost_at(towers, down, tower) - lost_at(towers, here, tower)
       == lost_at(towers, there, tower) - lost_at(towers, both, tower)
   } by {
+    // No tower's route has both sites, so one of the two changes makes no difference to it.
     routes_never_fork(towers, min(site, other), max(site, other), tower)
     if is_on_route(towers, site, tower) {
       loses_the_same(towers, down, there, tower)
