@@ -3,7 +3,7 @@
 # capacities. SITES and DAYS (up to three years) set its size.
 set -eu
 
-sites=${SITES:-1000}
+sites=${SITES:-3000}
 days=${DAYS:-90}
 
 # Each site has a few cuts a day, and some have generators. Routes are up to ten relays long.
@@ -105,3 +105,18 @@ done
 "$PROGRAM" plan --new 100 --size 9600 > plan
 grep -q '^ 100  s' plan
 test "$(grep -c '^u[0-9]* *9,120  s' plan)" = 20
+
+# Chargers change no other table. The savings add up to the difference between the totals, and the
+# blame to what's still lost, give or take half a minute for each number that's rounded.
+timeout 120 "$PROGRAM" plan --new 100 --size 9600 --chargers 200 --watts 6000 --why > charged
+grep -q '^ 200  s.* 3,000  *4,800 ' charged
+sed '2d; /^Fit new 6,000 W/,/^$/d; /^Still lost/,/^$/d' charged > others
+sed 2d plan | diff - others
+tr -d , < charged | awk '
+  function is_near(a, b, rounded) { return 2 * (a - b) <= rounded && 2 * (b - a) <= rounded }
+  NR == 2 { before = $3; after = $8 }
+  /^(Fit new|Move used)/ { is_saving = 1; getline; next }
+  NF == 0 { is_saving = 0 }
+  is_saving { saved += $NF; moves++ }
+  $1 == "(all)" { blamed = $3 + $4 }
+  END { exit !(is_near(before - after, saved, moves + 2) && is_near(after, blamed, 3)) }'
