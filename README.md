@@ -1,8 +1,8 @@
 # How Long the Batteries Last
 
-`batteries` learns what each cell tower's battery bank really holds from ordinary power cuts. It then
-replays recent cuts to say where new banks would save the most service, where used ones could still
-serve, and which sites need a proper test.
+`batteries` learns what each cell tower's battery bank really holds from ordinary power cuts. It
+then replays recent cuts to say where new banks and chargers would save the most service, where used
+banks could still serve, which sites need a proper test, and why minutes would still be lost.
 
 ## Running it
 Build it with `stet build`, and copy tmp/main to your PATH as `batteries`. Then, in example/:
@@ -52,6 +52,8 @@ Zaria  B01     570 to 9,600              18  cuts have proved under half of its 
   replayed without the site's load, or before its first mains row, so the plan names any such sites.
   Its first table lists the sites that have shut down and had no power since, however long ago.
   Their cuts are replayed up to the log's last row, and any other only to its own site's last row.
+  One whose `mains_off` was lost is listed but loses no minutes, and the time is reported as a gap.
+  `--new` and `--chargers` both default to 0.
 
 A bank that's already in the store **stands in for a new one** if it has proved enough to save as
 much at that site, and the whole plan loses less with the new one elsewhere. On a tie, the new banks
@@ -62,6 +64,23 @@ stay where they'd save the most on their own. The plan may not be the best possi
 - A freed bank goes where it saves the most, even if a used one would have gone there.
 - A bank that the plan takes out of a site never stands in for a new one.
 
+`plan --chargers 5 --watts 6000` also places **new chargers**, one at a time, each where it saves
+the most on top of every earlier move. Ties go to the site that relays for more, then by name. A
+charger "Offers" its watts, or half the rating of the bank that its site ends up with if that's
+less. It can only go to a site with a bank, whose latest charger reading ("Has") is below that. The
+replay uses the offer, or the reading at the time if that's higher. The total "with this plan"
+includes the chargers, and every other table is as it would be without them. This may not be the
+best possible either:
+- Banks are placed first, just as without chargers. So a bank doesn't go to a site where it would
+  only help with a charger, and may go to one where a charger alone would have done.
+- Two that would save much more together than apart, as at two relays on one route, can lose out.
+
+`plan --why` adds **Still lost with this plan**, with every move made. Each second that a tower is
+out is blamed on the site nearest the link, of those on its route that are down then. It's "Cut too
+long" if that site would be down even had its bank been full when the cut began, so only a generator
+or a bigger bank can help. Otherwise it's "Not recharged". Mending that site may not save all those
+minutes, since a site behind it may be down too.
+
 The plan's last table is **Check the charger before changing the bank**. A dead charger makes a
 sound bank look weak, and the log can't say which failed. So it lists each site where a shutdown in
 the replayed days took the present bank's maximum below half of the minimum that it had just before,
@@ -70,10 +89,11 @@ It misses a charger that fails by smaller steps, or at a bank that had proved li
 before. Once the shutdown is older than the replayed days, the warning goes and the low limits stay.
 
 It exits with 1 if it refuses the input, with 2 for a wrong option or a file that it can't use, and
-with 3 if output was lost. Every run goes through the whole remembered log. For 3,000 sites and
-two years of cuts, that takes up to 12 seconds and 3 GB. A plan for over a thousand new banks, or for
-a whole year, can take twice as long, and trying stand-ins can double a plan's time again. Trying
-them one at a time on a small network adds up to a tenth of a second for 30 days.
+with 3 if output was lost. Every run goes through the whole remembered log. For 3,000 sites and two
+years of cuts, that takes up to 12 seconds and 3 GB. A plan for over a thousand new banks, or for a
+whole year, can take twice as long, and trying stand-ins can double a plan's time again. Trying them
+one at a time on a small network adds up to a tenth of a second for 30 days. On 3,000 sites, 200
+chargers and `--why` add up to a second for 30 days, or about 15 if they're all in one chain.
 
 ## The files
 All are CSV with a header, and numbers are whole, with no commas.
@@ -145,8 +165,16 @@ given. They're about runs that give an answer.
 - When a site is picked for the strongest bank in the store, no other would save more with it, of
   those that have a weaker bank and haven't been changed.
 - A plan uses no more new banks than you have.
-- A plan loses less than the one that the program makes by placing the new banks first, or else it's
-  that very plan.
+- Before chargers, a plan loses less than the one that the program makes by placing the new banks
+  first, or else it's that very plan.
+- A plan uses no more chargers than you have, and gives no site two. Each saves something. The replay
+  is given no others, and each at its watts or half the rating of the bank that its site ends up
+  with, whichever is less.
+- Chargers change no bank's move or the capacity that it's counted for, and no spare or advice on
+  tests.
+- Each second that's still lost is blamed on one site and one cause. The site is the one nearest the
+  link that's down then, and the cause goes by whether it's also down in a replay that begins each
+  cut full. What those replays make of a cut is only tested.
 
 **Checked on every run:** each used bank that the plan moves is at no other site by then, and goes to
 a site that the plan hasn't already changed.
@@ -166,6 +194,9 @@ a site that the plan hasn't already changed.
   plan says so. That's before any used bank stands in.
 - On small networks, that a plan loses no more than a plain model does by placing the new banks
   first, or by sending any one stand-in that would be down no longer than the new bank.
+- That each charger goes where it saves the most, how ties go, and that none is kept back that would
+  help by itself. Also what a new charger stores, and when a cut is too long for a full bank. All are
+  tested against a model that steps through the day.
 - Which used bank goes to a site that was picked, the advice on tests and chargers, and all the
   printed reports, which round the limits outward.
 - That repeated or reordered logs change nothing, and that the memory survives a crash, a power
