@@ -1,9 +1,13 @@
 # Notes
 
 ## Open questions
-- **Should a new charger count for the time before a site's first charger reading?** The replay has
-  always taken a spell of power with no reading as unknown, and the bank as full after it. Here that
-  stays so, since a new charger could otherwise lose more minutes than the old one.
+- **Should the limits learn from the time before a site's first readings?** Here they don't, and only
+  the plan's replay uses it. If the load or charger was really different then, a right log would give
+  wrong limits, against rules 2 and 3. So a weak bank that only those cuts show is still counted at
+  its old maximum, and the plan may ask for a test of it instead of replacing it.
+- **Should a doubtful load be a first reading?** Here one that's read during a gap is, and so is one
+  in the second when the site shuts down or comes back up, since neither is ignored. If that was
+  really a dead site's meter, the earlier cuts are replayed at too low a load until it's forgotten.
 
 ## Rules that must always hold
 1. A cut that my batteries survived proves a minimum, and only that. It never lowers their maximum.
@@ -26,6 +30,8 @@
 10. Chargers change no bank's limits or move, and all the savings still add up to the difference
     between the totals.
 11. Every second that's still lost is blamed on exactly one site and one cause.
+12. The plan never uses a first reading in place of a later one that applies.
+13. I get the same plan whether the readings come before the alarms, with them or in a later run.
 
 ## Other rules
 **The log**
@@ -43,7 +49,8 @@
   So a lost `mains_on` can make a minimum too high until the next cut.
 - A site that shut down proves nothing more until power comes on, even if it goes off again first.
 - Power going off and on in one instant doesn't bring up a site that's down, or show that it was on.
-- Nothing is learned before a site's first mains row, or without its load and charger readings.
+- The limits learn nothing before a site's first mains row, from a cut before its first load reading,
+  or from power before its first charger reading.
 - A cut that's still going on counts only as far as the site's last row. But if the site is still
   down, the plan replays it up to the whole log's last row, at the load that it last drew.
 - A site that's still down loses no minutes if its `mains_off` was lost, since the log has no cut to
@@ -95,6 +102,17 @@
 - A warning about a charger changes no limit or move. It shows the minimum as it was at the time,
   even if that has since lapsed or was in doubt. A bank that's taken out and put back has left.
 
+**Before a site's first readings**
+- The replay takes a site's first load reading as its load for all the time before it, and its first
+  charger reading likewise. Each is the earliest by its time, in whichever run it came.
+- A load of 0 isn't a first reading, and nor is one that's ignored because the site was down. The
+  first load that counts covers the time before and after those. A charger reading of 0 is a reading.
+- A load that becomes unknown after the first one, by a 0 or a gap, is unknown until the next.
+- Gaps, and the time before the first mains row, are left out all the same. Nothing is assumed for a
+  site with no load reading, or no charger reading. With no charger reading, any power fills its bank.
+- A site is listed under "Sites whose cuts weren't all replayed" only for time that's still left out.
+- A shutdown in one of those cuts counts toward needing a test, like any other that's replayed.
+
 **New chargers**
 - They go after the banks, one at a time, each where it saves the most seconds on top of every
   earlier move. Ties go to the site that relays for more, then by name.
@@ -102,7 +120,8 @@
   rounded down. That's the rating even for a used bank that's counted at its minimum.
 - A site can only get one if it ends up with a bank, and its latest charger reading is below that.
   None goes where it saves nothing, no site gets two, and old chargers aren't moved.
-- The replay uses that figure, or the reading at the time if that's higher.
+- The replay uses that figure, or the reading at the time if that's higher. Before the first charger
+  reading, it uses that figure or the first reading, whichever is higher.
 - Spares, tests and charger warnings are as they would be without them.
 - With no chargers, `--watts` can be any whole number, and is ignored.
 
