@@ -80,7 +80,7 @@ pub fn evidence_of(stretch: Stretch) -> Finding {
     :battery(load) => :survived(units.drawn(load, stretch.duration()))
     :ran_out => :shut_down
     :down(_) => none
-    :unknown => :unwatched
+    :early(_) | :unknown => :unwatched
   }
 
   Finding { start: stretch.start, end: stretch.end, evidence }

@@ -127,6 +127,12 @@ test "a site's silence adds nothing to what its bank has proved" {
   expect limits_after([rows, row(99 * hour, "B,load,1000")]) == limits_after([rows])
 }
 
+test "a bank isn't taken to have been filled by a charger that was only read later" {
+  rows = row(0, "A,load,1000") + row(0, "A,mains_on") + cut("A", 20, 30, shutdown: 22)
+  fleet = fleet_of("A,", "x,10000", [install(0, "A", "x"), rows, row(40 * hour, "A,charger,2000")])
+  expect fleet.limits["x"].at_most == fleet.limits["x"].rated
+}
+
 test "a bank at a site has to be listed, and so has the site" {
   still_there = Refusal { reason: "x is still at A, so both have to be listed" }
   expect fleet_of("A,", "", [install(0, "A", "x")]) fails still_there

@@ -10,6 +10,7 @@ pub spec data LoggedSite {
   is_down: Bool = false,
   load: Watts? = none,
   charger: Watts? = none,
+  first_charger: Watts? = none,
 }
 
 pub spec fn site_at(entries: [SiteEntry], second: Int) -> LoggedSite {
@@ -31,7 +32,8 @@ pub spec fn LoggedSite.has_power(self) -> Bool { @mains == true or @generator ==
 
 pub spec fn LoggedSite.supply(self) -> Supply {
   if @has_power() {
-    if not @is_down and @charger is some(charger) { return :charging(charger) }
+    if @is_down { return :unknown }
+    return if @charger is some(charger) { :charging(charger) } else { :early(:charging) }
   } else if @mains == false and @load is some(load) and load > 0 {
     return if @is_down { :down(load) } else { :battery(load) }
   }
@@ -63,6 +65,7 @@ pub spec fn LoggedSite.after(self, rows: [SiteEntry]) -> LoggedSite {
     is_down: (@is_down or has(rows, :shutdown)) and not (mains_came_on or generator_came_on),
     load: @load_after(rows, mains_came_on or generator_came_on),
     charger: last_charger(rows) else @charger,
+    first_charger: @first_charger else last_charger(rows),
   }
 }
 

@@ -33,7 +33,7 @@ pub spec fn could_follow(supply: Supply, seconds: Int, before: State, after: Sta
     :charging(charger) => after.charge - before.charge <= charger * seconds
       and 2 * after.missing() <= max(2 * before.missing() - charger * seconds, 0)
     :down(_) => after.charge <= before.charge and after.missing() <= before.missing()
-    :ran_out | :unknown => true
+    :ran_out | :early(_) | :unknown => true
   }
 }
 

@@ -48,7 +48,7 @@ pub fn simulate_site(
         charge = max(charge - needed, 0)
       }
       :ran_out => {}
-      :unknown => charge = capacity  // A gap in the log is never held against a bank.
+      :early(_) | :unknown => charge = capacity  // A gap in the log is never held against a bank.
     }
   }
 

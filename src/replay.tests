@@ -117,7 +117,14 @@ test "a reading that was higher than the new charger's offer still counts" {
   expect lost_with_charger(rows, 2000) == 90
 }
 
-test "before the first charger reading, a bank is full after any power, whatever its charger" {
-  readings = row(0, "A,load,1000") + row(20 * hour, "A,charger,400")
-  expect lost_with_charger([readings, cut("A", 10, 16), cut("A", 17, 23)], each(0, 2000)) == 0
+test "before the first charger reading, a bank is offered that, or a new charger's if it's higher" {
+  (first, new_charger, minutes) =
+    each((400, 0, 342), (0, 0, 360), (400, 2000, 270), (4000, 2000, 180))
+  readings = row(30 * hour, "A,charger,{first}") + row(40 * hour, "A,charger,1000")
+  rows = [row(0, "A,load,1000"), readings, cut("A", 10, 16), cut("A", 17, 23)]
+  expect lost_with_charger(rows, Watts(new_charger)) == minutes
+}
+
+test "with no charger reading at all, a bank is full after any power" {
+  expect lost_with_charger([row(0, "A,load,1000"), cut("A", 10, 16), cut("A", 17, 23)], 0) == 0
 }

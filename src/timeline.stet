@@ -11,7 +11,12 @@ pub type Supply =
   | battery(load: Watts)      // The bank carries the site.
   | ran_out                   // The moment of a shutdown. This stretch takes no time.
   | down(load: Watts)         // The site is off, and would be drawing this load.
+  | early(Early)              // The meter that would measure this hasn't been read yet.
   | unknown
+
+// What a site was doing before its first reading. A bank learns nothing from that, since the
+// reading may have been different then, but a replay takes it to have been the same.
+pub type Early = | charging
 
 pub data Stretch { start: Seconds, end: Seconds, supply: Supply } where start <= end
 
@@ -60,6 +65,7 @@ pub type Timeline {
   pub readonly outage: Outage? = none,
   pub readonly load: Watts? = none,  // The latest readings.
   pub readonly charger: Watts? = none,
+  first_charger: Watts? = none,
 }
   claim are_in_order(@stretches)
 
@@ -108,7 +114,14 @@ pub fn Timeline.to_replay(self, start: Seconds, now: Seconds) -> List<Stretch> {
 
   var parts = @between(start, units.end_of_time)
   if @silence(now)?.within(start, now) is some(part) { parts.push(part) }
-  parts
+  parts.map(part => Stretch { ..part, supply: @with_first_readings(part.supply) })
+}
+
+fn Timeline.with_first_readings(self, supply: Supply) -> Supply {
+  match supply {
+    :early(:charging) => :charging(@first_charger else return :unknown)
+    else => supply
+  }
 }
 
 // The latest cut that can't be replayed, for a log that ends `now`.
@@ -274,6 +287,8 @@ spec fn Builder.agrees_with(self, site: LoggedSite) -> Bool {
     and site.generator is not none
     and @is_down == site.is_down
     and @timeline.charger == site.charger
+    and @timeline.first_charger == site.first_charger
+    and (site.first_charger is not none or site.charger is none)
     and @last_load == site.load
     and (@timeline.load is none or @timeline.load == usable(site.load))
 }
@@ -302,7 +317,7 @@ fn Builder.has_power(self) -> Bool { @mains.is_on == true or @generator.is_on ==
 fn Builder.supply(self) -> Supply {
   if @has_power() {
     if @is_down { return :unknown }
-    return :charging(@timeline.charger else return :unknown)
+    return :charging(@timeline.charger else return :early(:charging))
   }
 
   if @mains.is_on is none { return :unknown }
@@ -387,6 +402,7 @@ fn Builder.read_meters(edit self, now: Seconds, instant: [SiteEntry], is_turning
     if entry.event is :charger(watts) { @timeline.charger = watts }
   }
 
+  @timeline.first_charger = @timeline.first_charger else @timeline.charger
   if load is some(watts) { @read_load(now, watts, is_turning) }
 }
 

@@ -96,8 +96,8 @@ test "nothing is known without a reading, or before the first mains row" {
     (3, :mains_on),
     (4, :load(7)),
   ]
-  expect build(entries.map(((time, event)) => SiteEntry { time, event })).stretches
-    .all(stretch => stretch.supply is :unknown)
+  expect shown(build(entries.map(((time, event)) => SiteEntry { time, event })).stretches)
+    == "0-1 unknown, 1-2 unknown, 2-3 unknown, 3-4 early(charging)"
 }
 
 test "a period leaves out a shutdown at its edge" {

@@ -66,3 +66,9 @@ test "a relay's charger gains once a tower behind it has one" {
   rows = [starved("A"), starved("B") + close_cuts("B", 40) + close_cuts("B", 70)]
   expect fitted(fleet_of("A, B,A", "a,6000 b,6000", rows), 2, 6000) == ["B 3000 90", "A 3000 90"]
 }
+
+test "a site whose charger was only read after its cuts can get a new one" {
+  readings = row(0, "A,load,1000") + row(30 * hour, "A,charger,2000")
+  fleet = fleet_of("A,", "a,6000", [readings, install(0, "A", "a"), close_cuts("A")])
+  expect fitted(fleet, 1, 6000) == ["A 3000 45"]
+}
