@@ -80,6 +80,7 @@ pub fn evidence_of(stretch: Stretch) -> Finding {
     :battery(load) => :survived(units.drawn(load, stretch.duration()))
     :ran_out => :shut_down
     :down(_) => none
+    :early(_) if stretch.duration() == 0 => none  // A shutdown at an unread load shows nothing.
     :early(_) | :unknown => :unwatched
   }
 

@@ -133,6 +133,13 @@ test "a bank isn't taken to have been filled by a charger that was only read lat
   expect fleet.limits["x"].at_most == fleet.limits["x"].rated
 }
 
+test "a bank proves nothing by a cut whose load was only read later" {
+  rows =
+    row(0, "A,charger,2000") + row(0, "A,mains_on") + cut("A", 20, 30, shutdown: each(none, 22))
+  fleet = fleet_of("A,", "x,10000", [install(0, "A", "x"), rows, row(40 * hour, "A,load,1000")])
+  expect fleet.limits["x"].at_least == 0 and fleet.limits["x"].at_most == fleet.limits["x"].rated
+}
+
 test "a bank at a site has to be listed, and so has the site" {
   still_there = Refusal { reason: "x is still at A, so both have to be listed" }
   expect fleet_of("A,", "", [install(0, "A", "x")]) fails still_there

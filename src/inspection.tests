@@ -56,3 +56,12 @@ test "the site with the most at stake comes first" {
 
   expect listed(fleet_of("A, B, C,B", "a,10000 b,10000", rows)) == ["b never_full", "a never_full"]
 }
+
+test "a shutdown from before the site's first readings calls for a test, with its cut at stake" {
+  readings = row(40 * hour, "A,load,1000") + row(40 * hour, "A,charger,2000")
+  fleet =
+    fleet_of("A,", "a,10000", [install(0, "A", "a"), cut("A", 20, 26, shutdown: 22), readings])
+  found = list(fleet, Replay.new(fleet, 0, limits => limits.at_most), Set())
+  expect found.map(inspection => (inspection.reason, inspection.at_stake))
+    == [(Reason.never_full, 6 * hour)]
+}

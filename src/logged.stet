@@ -10,6 +10,7 @@ pub spec data LoggedSite {
   is_down: Bool = false,
   load: Watts? = none,
   charger: Watts? = none,
+  first_load: Watts? = none,
   first_charger: Watts? = none,
 }
 
@@ -34,6 +35,8 @@ pub spec fn LoggedSite.supply(self) -> Supply {
   if @has_power() {
     if @is_down { return :unknown }
     return if @charger is some(charger) { :charging(charger) } else { :early(:charging) }
+  } else if @mains == false and @first_load is none {
+    return :early(if @is_down { :down } else { :battery })
   } else if @mains == false and @load is some(load) and load > 0 {
     return if @is_down { :down(load) } else { :battery(load) }
   }
@@ -53,6 +56,7 @@ pub spec fn LoggedSite.runs_out(self, rows: [SiteEntry]) -> Bool {
 pub spec fn LoggedSite.after(self, rows: [SiteEntry]) -> LoggedSite {
   mains_came_on = @came_on(@mains, rows, :mains_on, :mains_off)
   generator_came_on = @came_on(@generator, rows, :generator_on, :generator_off)
+  load = @load_after(rows, mains_came_on or generator_came_on)
   LoggedSite {
     mains: if mains_came_on { true } else { unless_off(@mains, rows, :mains_on, :mains_off) },
     generator: if generator_came_on {
@@ -63,8 +67,9 @@ pub spec fn LoggedSite.after(self, rows: [SiteEntry]) -> LoggedSite {
       unless_off(@generator, rows, :generator_on, :generator_off)
     },
     is_down: (@is_down or has(rows, :shutdown)) and not (mains_came_on or generator_came_on),
-    load: @load_after(rows, mains_came_on or generator_came_on),
+    load,
     charger: last_charger(rows) else @charger,
+    first_load: @first_load else if load == 0 { none } else { load },
     first_charger: @first_charger else last_charger(rows),
   }
 }

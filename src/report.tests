@@ -63,6 +63,7 @@ fn plan_text(fleet: Fleet, days: Size = 30) -> Text {
 test "a plan names the sites whose recent cuts it couldn't replay" {
   fleet = fleet_of("A, B,A C, D,", "", [
     row(0, "A,mains_on") + cut("A", 20, 25, shutdown: 20) + row(30 * hour, "A,load,1000"),
+    row(hour, "A,load,1000") + row(2 * hour, "A,load,0"),
     commission("B") + cut("B", 90, 91),
     row(0, "C,load,1000") + row(0, "C,generator_on") + row(hour, "C,generator_off"),
     row(2 * hour, "C,generator_on") + row(0, "D,mains_on") + row(hour, "D,load,1000"),
@@ -76,6 +77,22 @@ test "a plan names the sites whose recent cuts it couldn't replay" {
 
     """)
   expect not plan_text(fleet, days: 2).contains("weren't all replayed")
+}
+
+test "a site is named only for the time that its first load doesn't cover" {
+  fleet = fleet_of("A, B, C,", "", [
+    row(0, "A,mains_on") + cut("A", 20, 25) + row(30 * hour, "A,load,1000"),
+    row(0, "B,shutdown") + row(hour, "B,mains_on") + cut("B", 20, 25) + row(30 * hour, "B,load,1"),
+    row(0, "C,shutdown") + row(hour, "C,mains_on") + cut("C", 20, 25) + row(30 * hour, "C,load,0"),
+  ])
+
+  expect table_rows(plan_text(fleet), "Sites whose cuts weren't all replayed")
+    == ["B 0 1970-01-01 02:00 it had no mains row yet", "C 0 1970-01-02 02:00 its load was unknown"]
+}
+
+test "a shutdown at an unread load is no cut to replay" {
+  fleet = fleet_of("A,", "", [row(hour, "A,mains_off"), row(hour, "A,shutdown")])
+  expect plan_text(fleet).starts_with("There are no cuts to replay yet.")
 }
 
 table Logged    | cells: Str {

@@ -16,7 +16,7 @@ pub type Supply =
 
 // What a site was doing before its first reading. A bank learns nothing from that, since the
 // reading may have been different then, but a replay takes it to have been the same.
-pub type Early = | charging
+pub type Early = charging | battery | ran_out | down
 
 pub data Stretch { start: Seconds, end: Seconds, supply: Supply } where start <= end
 
@@ -62,9 +62,11 @@ pub type Timeline {
   pub readonly stretches: List<Stretch> = [],
   pub readonly gaps: List<Gap> = [],
   last_unread_cut: UnreadCut? = none,
+  last_early_cut: UnreadCut? = none,  // This one is only left out if the load is never read.
   pub readonly outage: Outage? = none,
   pub readonly load: Watts? = none,  // The latest readings.
   pub readonly charger: Watts? = none,
+  first_load: Watts? = none,
   first_charger: Watts? = none,
 }
   claim are_in_order(@stretches)
@@ -104,8 +106,9 @@ fn Timeline.silence(self, now: Seconds) -> Stretch? {
   if start < now { Stretch { start, end: now, supply: outage.supply } } else { none }
 }
 
+// Whether there's nothing to replay. A shutdown by itself is nothing, if its load is never read.
 pub fn Timeline.is_empty(self, now: Seconds) -> Bool {
-  @stretches.is_empty() and @silence(now) is none
+  @stretches.all(stretch => stretch.supply is :early(:ran_out)) and @silence(now) is none
 }
 
 // What a replay goes through, for a log that ends `now`.
@@ -120,6 +123,9 @@ pub fn Timeline.to_replay(self, start: Seconds, now: Seconds) -> List<Stretch> {
 fn Timeline.with_first_readings(self, supply: Supply) -> Supply {
   match supply {
     :early(:charging) => :charging(@first_charger else return :unknown)
+    :early(:battery) => :battery(@first_load else return :unknown)
+    :early(:ran_out) => if @first_load is none { :unknown } else { :ran_out }
+    :early(:down) => :down(@first_load else return :unknown)
     else => supply
   }
 }
@@ -130,7 +136,7 @@ pub fn Timeline.unread_cut(self, now: Seconds) -> UnreadCut? {
     return UnreadCut { until: now, lack }
   }
 
-  @last_unread_cut
+  if @first_load is none { @last_early_cut else @last_unread_cut } else { @last_unread_cut }
 }
 
 pub fn Timeline.count_gaps_after(self, start: Seconds) -> Int {
@@ -162,7 +168,7 @@ type Builder {
 
 // Whether a stretch is what the rows say of each of its seconds.
 pub spec fn is_as_logged(stretch: Stretch, entries: [SiteEntry]) -> Bool {
-  if stretch.supply is :ran_out {
+  if stretch.supply is :ran_out | :early(:ran_out) {
     stretch.start == stretch.end
       and logged.site_at(entries, stretch.start - 1)
         .runs_out(logged.rows_at(entries, stretch.start))
@@ -263,7 +269,12 @@ pub fn build(entries: [SiteEntry]) -> Timeline {
     })
 
     if builder.lack() is some(lack) {
-      builder.timeline.last_unread_cut = UnreadCut { until: next.time, lack }
+      cut = UnreadCut { until: next.time, lack }
+      if builder.supply() is :early(_) {
+        builder.timeline.last_early_cut = cut
+      } else {
+        builder.timeline.last_unread_cut = cut
+      }
     }
 
     (first, now) = (end, next.time)
@@ -290,6 +301,8 @@ spec fn Builder.agrees_with(self, site: LoggedSite) -> Bool {
     and @timeline.first_charger == site.first_charger
     and (site.first_charger is not none or site.charger is none)
     and @last_load == site.load
+    and @timeline.first_load == site.first_load
+    and (site.first_load is not none or usable(site.load) is none)
     and (@timeline.load is none or @timeline.load == usable(site.load))
 }
 
@@ -321,13 +334,17 @@ fn Builder.supply(self) -> Supply {
   }
 
   if @mains.is_on is none { return :unknown }
+  if @timeline.first_load is none {
+    return :early(if @is_down { :down } else { :battery })
+  }
+
   load = @timeline.load else return :unknown
   if @is_down { :down(load) } else { :battery(load) }
 }
 
 // What keeps the present cut from being read, if there's a cut and anything does.
 fn Builder.lack(self) -> Lack? {
-  if @has_power() or @supply() is not :unknown { return none }
+  if @has_power() or @supply() is :battery(_) | :down(_) { return none }
   if @mains.is_on is none { :mains_row } else { :load }
 }
 
@@ -367,7 +384,8 @@ fn Builder.apply(edit self, now: Seconds, instant: [SiteEntry]) {
       and (every site: LoggedSite {
         if (old self).agrees_with(site) { site.runs_out(instant) }
       })
-      and (added.supply is :ran_out or (added.supply is :unknown and not @timeline.gaps.is_empty()))
+      and (added.supply is :ran_out | :early(:ran_out)
+        or (added.supply is :unknown and not @timeline.gaps.is_empty()))
   }
 
   mains = @switch(@mains, has(instant, :mains_on), has(instant, :mains_off))
@@ -417,6 +435,7 @@ fn Builder.read_load(edit self, now: Seconds, watts: Watts, is_turning: Bool) {
     is_in_question = @timeline.load is none and not @timeline.gaps.is_empty()
     may_be_off = is_turning and is_in_question and watts * 4 < @highest_load
     @timeline.load = if may_be_off { none } else { usable(watts) }
+    @timeline.first_load = @timeline.first_load else usable(watts)
     @last_load = watts
     @highest_load = max(@highest_load, watts)
   } else if @may_be_up {
@@ -471,6 +490,8 @@ fn Builder.shut_down(edit self, now: Seconds) {
     if @generator.is_on == true { @generator = Source { is_on: false, since: now } }
   } else if @supply() is :battery(_) {
     @timeline.stretches.push(Stretch { start: now, end: now, supply: :ran_out })
+  } else if @supply() is :early(:battery) {
+    @timeline.stretches.push(Stretch { start: now, end: now, supply: :early(:ran_out) })
   }
 
   @is_down = true

@@ -88,7 +88,7 @@ test "a shutdown with the power on says nothing about the bank" {
   expect timeline.gaps == [Gap { time: 5, fault: :powered_shutdown }]
 }
 
-test "nothing is known without a reading, or before the first mains row" {
+test "nothing is measured without a reading, or before the first mains row" {
   entries: List<(Seconds, SiteEvent)> = [
     (0, :generator_off),
     (1, :mains_off),
@@ -97,7 +97,67 @@ test "nothing is known without a reading, or before the first mains row" {
     (4, :load(7)),
   ]
   expect shown(build(entries.map(((time, event)) => SiteEntry { time, event })).stretches)
-    == "0-1 unknown, 1-2 unknown, 2-3 unknown, 3-4 early(charging)"
+    == "0-1 unknown, 1-2 early(battery), 2-2 early(ran_out), 2-3 early(down), 3-4 early(charging)"
+}
+
+// What's replayed for a site whose mains is on at time 0, and whose meters haven't been read.
+fn replayed(rest: [(Seconds, SiteEvent)]) -> Text {
+  start: List<(Seconds, SiteEvent)> = [(0, :mains_on)]
+  shown(build((start + rest).map(((time, event)) => SiteEntry { time, event })).to_replay(0, 0))
+}
+
+test "the first load and the first charger reading each reach back, and later ones don't" {
+  expect replayed([(1, :mains_off), (2, :charger(9)), (3, :load(7)), (4, :load(8)), (5, :mains_on)])
+    == "0-1 charging(9), 1-2 battery(7), 2-3 battery(7), 3-4 battery(7), 4-5 battery(8)"
+  expect replayed([(1, :load(7)), (2, :charger(0)), (3, :charger(9)), (4, :mains_off)])
+    == "0-1 charging(0), 1-2 charging(0), 2-3 charging(0), 3-4 charging(9)"
+}
+
+test "the first load that counts covers the time around a 0, and around a dead site's reading" {
+  expect replayed([
+    (1, :mains_off),
+    (2, :load(0)),
+    (3, :shutdown),
+    (4, :load(1)),
+    (5, :mains_on),
+    (6, :load(7)),
+  ])
+    == "0-1 unknown, 1-2 battery(7), 2-3 battery(7), 3-3 ran_out, 3-4 down(7), 4-5 down(7), 5-6 unknown"
+}
+
+test "a load that becomes unknown after the first one stays so until the next" {
+  expect replayed([(1, :mains_off), (2, :load(7)), (3, :load(0)), (4, :load(8)), (5, :mains_on)])
+    == "0-1 unknown, 1-2 battery(7), 2-3 battery(7), 3-4 unknown, 4-5 battery(8)"
+  expect replayed([
+    (1, :mains_off),
+    (2, :load(7)),
+    (3, :mains_on),
+    (4, :load(8)),
+    (5, :mains_on),
+    (6, :mains_off),
+    (7, :load(6)),
+  ]).ends_with("5-6 unknown, 6-7 unknown")
+}
+
+test "a first load that's read in a gap reaches back, though it's unknown after the gap" {
+  expect replayed([
+    (1, :mains_off),
+    (2, :mains_on),
+    (3, :load(7)),
+    (4, :mains_on),
+    (5, :mains_off),
+    (6, :load(8)),
+  ]) == "0-1 unknown, 1-2 battery(7), 2-3 unknown, 3-4 unknown, 4-5 unknown, 5-6 unknown"
+}
+
+test "a gap is left out before the first readings too" {
+  expect replayed([(1, :mains_off), (2, :shutdown), (3, :mains_off), (4, :mains_on), (5, :load(7))])
+    == "0-1 unknown, 1-2 unknown, 2-2 unknown, 2-3 unknown, 3-4 down(7), 4-5 unknown"
+}
+
+test "nothing is assumed for a site with no load that counts" {
+  expect replayed([(1, :mains_off), (2, :shutdown), (3, :load(1)), (4, :mains_on), (5, :load(0))])
+    == "0-1 unknown, 1-2 unknown, 2-2 unknown, 2-3 unknown, 3-4 unknown, 4-5 unknown"
 }
 
 test "a period leaves out a shutdown at its edge" {

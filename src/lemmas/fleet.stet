@@ -50,7 +50,9 @@ proof fn part_is_true(
   }
 
   if stretch.within(max(stay.from, since), stay.end()) is some(part) {
-    if part.supply is not (:ran_out | :unknown) { life.adds_up(part.supply, part.start, part.end) }
+    if part.supply is not (:ran_out | :early(_) | :unknown) {
+      life.adds_up(part.supply, part.start, part.end)
+    }
   }
 }
 
