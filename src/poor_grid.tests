@@ -16,23 +16,42 @@ type Few = Int where 0 <= it <= 3
 type Choice = Int where 0 <= it <= 5
 
 // A site's bank is rated at twice `size` kWh, and it has none if that's 0. Its charger is read in
-// kilowatts at the start, and again halfway through the day.
-data Site { relay: Choice, size: Few, readings: [Few; 2], power: [Power; hours] }
+// kilowatts, and changes halfway through the day. Each meter is read every hour, after a wait of so
+// many quarters of the day.
+data Site {
+  relay: Choice,
+  size: Few,
+  readings: [Few; 2],
+  power: [Power; hours],
+  load_wait: Few,
+  charger_wait: Few,
+}
+
 type Sites = List<Site> where it.size <= 6
 type Store = List<Few> where it.size <= 2
 
+fn Site.first_load_hour(self) -> Int { @load_wait * hours / 4 }
+
+fn Site.first_charger_hour(self) -> Int { @charger_wait * hours / 4 }
+
+// Before a meter's first reading, the model goes by that reading.
 fn Site.load(self, at_hour: Int) -> Int {
-  if @power[at_hour] is :heavy_cut { 2 } else { 1 }
+  if @power[max(at_hour, @first_load_hour())] is :heavy_cut { 2 } else { 1 }
 }
 
-fn Site.reading(self, at_hour: Int) -> Int { @readings[at_hour * 2 / hours] }
+fn Site.reading(self, at_hour: Int) -> Int {
+  @readings[max(at_hour, @first_charger_hour()) * 2 / hours]
+}
 
 fn Site.rows(self, name: Str) -> Text {
   var rows = row(hours * hour, "{name},load,1000")
   for at, power in @power {
     before = @power.get(at - 1)
-    rows += row(at * hour, "{name},load,{@load(at) * 1000}")
-    rows += row(at * hour, "{name},charger,{@reading(at) * 1000}")
+    if at >= @first_load_hour() { rows += row(at * hour, "{name},load,{@load(at) * 1000}") }
+    if at >= @first_charger_hour() {
+      rows += row(at * hour, "{name},charger,{@reading(at) * 1000}")
+    }
+
     if at == 0 or (power is :mains) != (before == :mains) {
       rows += row(at * hour, "{name},mains_{if power is :mains { "on" } else { "off" }}")
     }

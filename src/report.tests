@@ -124,6 +124,11 @@ test "a site with no bank loses every hour when it had no power, or else the pla
   expect text.contains("That leaves out")
     or text.contains("weren't all replayed")
     or made.lost_before == unpowered
+
+  // Nor does it name the site unless some of those hours were left out.
+  if text.contains("weren't all replayed") and not text.contains("That leaves out") {
+    expect made.lost_before < unpowered
+  }
 }
 
 type Step = mains | generator | shutdown | reading
