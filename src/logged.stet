@@ -44,6 +44,17 @@ pub spec fn LoggedSite.supply(self) -> Supply {
   :unknown
 }
 
+// The site, if each meter that's yet to be read is taken to show its first reading in the whole
+// log.
+pub spec fn LoggedSite.with_first_readings(self, at_end: LoggedSite) -> LoggedSite {
+  LoggedSite {
+    ..self,
+    load: if @first_load is none { at_end.first_load } else { @load },
+    first_load: @first_load else at_end.first_load,
+    charger: @charger else at_end.first_charger,
+  }
+}
+
 // Whether the site was up, and these rows have it shut down with no power on.
 pub spec fn LoggedSite.runs_out(self, rows: [SiteEntry]) -> Bool {
   has(rows, :shutdown)
@@ -128,4 +139,12 @@ pub proof fn are_together(entries: [SiteEntry], first: Int, end: Int, second: In
   filter_none(entries[..first], entry => entry.time == second)
   filter_all(entries[first..end], entry => entry.time == second)
   filter_none(entries[end..], entry => entry.time == second)
+}
+
+// A load of 0 is never the first.
+pub proof fn first_load_counts(entries: [SiteEntry], second: Int) {
+  decreases second + 1
+  claim site_at(entries, second).first_load != 0
+
+  if second >= 0 { first_load_counts(entries, second - 1) }
 }

@@ -2,6 +2,8 @@
 //
 // Logs lose rows. Without its mains_on, a short cut would look like a day on battery, so a row that
 // can't follow the ones before it makes the time since then unknown.
+part lemmas/timeline
+
 import ./events { SiteEntry, SiteEvent, site_entries_are_in_order }
 import ./logged { LoggedSite }
 import ./units { Seconds, Watts }
@@ -115,9 +117,32 @@ pub fn Timeline.is_empty(self, now: Seconds) -> Bool {
 pub fn Timeline.to_replay(self, start: Seconds, now: Seconds) -> List<Stretch> {
   claim are_in_order(result)
 
+  // It has the stretches from the start on, and any silence, each with the first readings put in.
+  claim every part in result {
+    (any stretch in @stretches { @replays(stretch, start, units.end_of_time, part) })
+      or (@silence(now) is some(silence) and @replays(silence, start, now, part))
+  }
+
+  claim every stretch in @stretches {
+    if stretch.within(start, units.end_of_time) is some(part) {
+      result.has(Stretch { ..part, supply: @with_first_readings(stretch.supply) })
+    }
+  }
+
   var parts = @between(start, units.end_of_time)
   if @silence(now)?.within(start, now) is some(part) { parts.push(part) }
   parts.map(part => Stretch { ..part, supply: @with_first_readings(part.supply) })
+}
+
+spec fn Timeline.replays(
+  self,
+  stretch: Stretch,
+  from: Seconds,
+  to: Seconds,
+  part: Stretch,
+) -> Bool {
+  stretch.within(from, to) is some(within)
+    and part == Stretch { ..within, supply: @with_first_readings(stretch.supply) }
 }
 
 fn Timeline.with_first_readings(self, supply: Supply) -> Supply {
@@ -221,6 +246,12 @@ pub fn build(entries: [SiteEntry]) -> Timeline {
       and if result.outage is some(outage) {
         outage.supply is :unknown or outage.supply == site.supply()
       }
+  }
+
+  // Its first readings are the earliest that count, whatever gaps there are.
+  claim if entries.last() is some(last) {
+    site = logged.site_at(entries, last.time)
+    result.first_load == site.first_load and result.first_charger == site.first_charger
   }
 
   var now = entries.first()?.time else return Timeline {}
