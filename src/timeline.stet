@@ -328,7 +328,11 @@ spec fn Builder.agrees_with(self, site: LoggedSite) -> Bool {
     and @generator.is_on == site.generator
     and site.generator is not none
     and @is_down == site.is_down
-    and @timeline.charger == site.charger
+    and @agrees_on_readings(site)
+}
+
+spec fn Builder.agrees_on_readings(self, site: LoggedSite) -> Bool {
+  @timeline.charger == site.charger
     and @timeline.first_charger == site.first_charger
     and (site.first_charger is not none or site.charger is none)
     and @last_load == site.load
@@ -428,6 +432,12 @@ fn Builder.apply(edit self, now: Seconds, instant: [SiteEntry]) {
   }
 
   @read_meters(now, instant, is_turning)
+
+  // Without this, only a long search finds the proof.
+  prove every site: LoggedSite {
+    if (old self).agrees_with(site) { @agrees_on_readings(site.after(instant)) }
+  }
+
   (mains_since, generator_since) = (@mains.since, @generator.since)
   if mains is :went_off | :dipped { @switch_mains(now, false) }
   if generator is :went_off | :dipped { @switch_generator(now, false) }

@@ -26,9 +26,11 @@ pub proof fn saves_apart(
     // No tower's route has both sites, so one of the two changes makes no difference to it.
     routes_never_fork(towers, min(site, other), max(site, other), tower)
     if is_on_route(towers, site, tower) {
+      // The other site is off this route.
       loses_the_same(towers, down, there, tower)
       loses_the_same(towers, here, both, tower)
     } else {
+      // This site is off it.
       loses_the_same(towers, down, here, tower)
       loses_the_same(towers, there, both, tower)
     }
