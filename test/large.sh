@@ -120,3 +120,17 @@ tr -d , < charged | awk '
   is_saving { saved += $NF; moves++ }
   $1 == "(all)" { blamed = $3 + $4 }
   END { exit !(is_near(before - after, saved, moves + 2) && is_near(after, blamed, 3)) }'
+
+# With every bank tested at the end, the plan is the same if the meters were only read then too.
+end=$(tail -n +2 log.csv | cut -d , -f 1 | sort -u | tail -n 1)
+echo time,site,event,value,bank > tests.csv
+awk -v end="$end" '{ print end ",,test," int($2) "," $1 }' truth >> tests.csv
+awk -F , -v OFS=, -v end="$end" '$3 == "load" || $3 == "charger" { $1 = end } 1' log.csv > late.csv
+for log in log late; do
+  rm batteries.memory
+  "$PROGRAM" learn --sites sites.csv --banks banks.csv $log.csv tests.csv > learned
+  "$PROGRAM" plan --new 100 --size 9600 --chargers 200 --watts 6000 --why > $log.plan
+done
+
+grep -q '^ 200  s.* 3,000  *4,800 ' late.plan
+diff log.plan late.plan
