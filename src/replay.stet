@@ -81,6 +81,11 @@ pub type Replay {
 
 // Replays the log from `start`. `assumed` picks a capacity from within a bank's limits.
 pub fn Replay.new(fleet: Fleet, start: Seconds, assumed: fn(Limits) -> Joules) -> Replay {
+  claim every at, tower in fleet.network.towers {
+    fleet.timelines.get(tower.name) is some(site)
+      and result.stretches.get(at) == site.to_replay(start, fleet.now)
+  }
+
   towers = fleet.network.towers
   stretches = towers.map(tower => fleet.timelines[tower.name].to_replay(start, fleet.now))
   capacities: List<Joules> = towers.map(tower => {
