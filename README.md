@@ -49,11 +49,17 @@ Zaria  B01     570 to 9,600              18  cuts have proved under half of its 
   counted at its maximum, and a used bank that's moved at its minimum. Each saving is on top of
   those above it, which is why Maigana saves more than Soba: it's no use until Soba is fixed.
   "At stake" is what more would be lost if the bank holds only its minimum. A cut can't be
-  replayed without the site's load, or before its first mains row, so the plan names any such sites.
+  replayed while the load is unknown, or before the first mains row, so the plan names such sites.
   Its first table lists the sites that have shut down and had no power since, however long ago.
   Their cuts are replayed up to the log's last row, and any other only to its own site's last row.
   One whose `mains_off` was lost is listed but loses no minutes, and the time is reported as a gap.
   `--new` and `--chargers` both default to 0.
+
+The replay takes a site's **first load reading** as its load for all the time before it, and its
+**first charger reading** likewise, so the cuts from before a visit count. The plan can be out if
+the load or charger was really different then. The limits don't rest on that guess, and learn nothing
+from it. So a weak bank that only those cuts show is still counted at its old maximum, which may be
+its rating, and the plan understates what it loses until a test or a later shutdown measures it.
 
 A bank that's already in the store **stands in for a new one** if it has proved enough to save as
 much at that site, and the whole plan loses less with the new one elsewhere. On a tie, the new banks
@@ -68,9 +74,9 @@ stay where they'd save the most on their own. The plan may not be the best possi
 the most on top of every earlier move. Ties go to the site that relays for more, then by name. A
 charger "Offers" its watts, or half the rating of the bank that its site ends up with if that's
 less. It can only go to a site with a bank, whose latest charger reading ("Has") is below that. The
-replay uses the offer, or the reading at the time if that's higher. The total "with this plan"
-includes the chargers, and every other table is as it would be without them. This may not be the
-best possible either:
+replay uses the offer, or the reading at the time if that's higher, which is the first reading for
+the time before it. The total "with this plan" includes the chargers, and every other table is as it
+would be without them. This may not be the best possible either:
 - Banks are placed first, just as without chargers. So a bank doesn't go to a site where it would
   only help with a charger, and may go to one where a charger alone would have done.
 - Two that would save much more together than apart, as at two relays on one route, can lose out.
@@ -156,6 +162,10 @@ given. They're about runs that give an answer.
   to two banks.
 
 **Proved of the plan:**
+- The replay is never given a first reading in place of a later one. Up to a site's last row, each
+  second of the replayed days has the reading at the time, or the first that counts if there's been
+  none, or is left out. If its log begins with a mains row and has no gap, a second is only left out
+  if its load had fallen to 0 after the first reading, or its meter has no reading that counts.
 - In a replay, a site is only down during a cut, and a tower is out in exactly the seconds when it
   or one of its relays is down. The lost time counts each of those seconds once.
 - Each saving is exactly what its move takes off the lost time. The savings add up to the difference
@@ -188,7 +198,8 @@ a site that the plan hasn't already changed.
 - How much of a cut a site would be down for in a replay, against a count that steps through the
   days. Also which days are replayed, that a site that's still down is replayed to the log's end,
   and that a bank in service is counted at its maximum.
-- That the plan says so whenever it leaves out part of a cut.
+- That the plan says so whenever it leaves out part of a cut, and in a log with no gap, that it
+  names a site only then.
 - That no other choice of sites for the new banks saves more, against trying them all on small
   networks. If a route has too many weak sites to try every choice, which takes more than 12, the
   plan says so. That's before any used bank stands in.
@@ -199,5 +210,5 @@ a site that the plan hasn't already changed.
   tested against a model that steps through the day.
 - Which used bank goes to a site that was picked, the advice on tests and chargers, and all the
   printed reports, which round the limits outward.
-- That repeated or reordered logs change nothing, and that the memory survives a crash, a power
-  loss and two runs at once. A damaged one is refused.
+- That repeated or reordered logs change nothing, whichever run the readings come in, and that the
+  memory survives a crash, a power loss and two runs at once. A damaged one is refused.
