@@ -133,8 +133,9 @@ A bank that has faded may now hold less than its minimum, by as much as it has l
 move it on the strength of that. A test or a shutdown from full corrects it.
 
 ## What's proved, and what's tested
-The proofs start from the rows as they were read, and stop at the numbers that the reports are
-given. They're about runs that give an answer.
+The proofs start from the remembered log and the routes between the towers, and stop at the numbers
+that the reports are given. They're about runs that give an answer. A **gap** is a time that the
+program leaves out because it thinks that a row was lost. Finding gaps is only tested.
 
 **Proved of the limits:**
 - The promise above, for every log and every bank, however it moves, fades or is tested. A bank is
@@ -143,17 +144,20 @@ given. They're about runs that give an answer.
   - The log is right, to the second. Each load and test is 95% to 105% of its reading, a bank stores
     half to all of what it's offered until it's full, and it's empty at a shutdown. src/logged.stet
     says how rows are read, and src/real.stet what a bank is taken to do.
-- A cut that a bank survived never lowers its maximum, and raises its minimum. Up to its rating,
-  that's at least 95% of what the meter read between any two rows of the cut, or from a test to
-  the next row, until a shutdown, a later test or 180 days.
-  Nothing else but a test raises a minimum, so a site's silence never does.
+- A cut that a bank survived never lowers its maximum.
+- It also gives the bank a minimum, unless it's in a gap or its load was unknown or not yet read.
+  That's at least 95% of what the meter read from one row of the cut to the next, up to the bank's
+  rating. It lasts until a shutdown, a test or 180 days. Adding up the parts of a cut that has rows
+  in the middle, such as load readings, isn't proved.
+- Only a cut or a test raises a minimum, and the time since a site's last row never does.
 - No shutdown, however little the bank had recharged, takes its maximum below its real capacity,
   so long as the log is right. Unless it was known to be full, its minimum stays too.
 - Once a spell of charging is found to have been enough to fill a bank's rating, a shutdown in the
   next cut sets both limits and ends any doubt, whatever was known before. A bank that outlasts its
   rating is the exception.
-- A site's time is read as its rows say, or else as unknown. If its log begins with a mains row and
-  has no gap, every second is read as they say. It's taken to be still down just if they leave it so.
+- Each second at a site is read as its rows say, or else as unknown. If its log begins with a mains
+  row and has no gap, every second is read as they say.
+- A site is taken to be still down exactly when its rows show a shutdown and no power since.
 
 **Proved of where banks are:**
 - A bank's stays never overlap, and nor do two banks' stays at one site. Each second at a site
@@ -163,17 +167,17 @@ given. They're about runs that give an answer.
 
 **Proved of the plan:**
 - The replay is never given a first reading in place of a later one. Up to a site's last row, each
-  second of the replayed days has the reading at the time, or the first that counts if there's been
-  none, or is left out. If its log begins with a mains row and has no gap, a second is only left out
-  if its load had fallen to 0 after the first reading, or its meter has no reading that counts.
+  second that's replayed has the reading at the time. If none has counted yet, it has the first.
+- If a site's log begins with a mains row and has no gap, the replay leaves out part of it for just
+  two reasons: the load fell to 0 after its first reading, or a meter has no reading that counts.
 - In a replay, a site is only down during a cut, and a tower is out in exactly the seconds when it
   or one of its relays is down. The lost time counts each of those seconds once.
 - Each saving is exactly what its move takes off the lost time. The savings add up to the difference
   between the two totals, before they're rounded to minutes.
 - A used bank that's moved, or named as a spare, is counted for no more than its minimum, and for
   nothing if it's in doubt.
-- When a site is picked for the strongest bank in the store, no other would save more with it, of
-  those that have a weaker bank and haven't been changed.
+- Stand-ins aside, the site for a used bank is picked by trying one bank from the store at each site
+  that has a weaker one and hasn't been changed. The pick is where that bank saves the most.
 - A plan uses no more new banks than you have.
 - Before chargers, a plan loses less than the one that the program makes by placing the new banks
   first, or else it's that very plan.
@@ -190,14 +194,16 @@ given. They're about runs that give an answer.
 a site that the plan hasn't already changed.
 
 **Only tested:**
-- That a lost mains or generator row is noticed, and then misleads no limit, in a simulated region.
-  NOTES.md says which losses can't be noticed, and then the promise doesn't hold.
+- That a complete log has no gap, and that a lost mains or generator row is noticed and then
+  misleads no limit, in a simulated region. NOTES.md says which losses can't be noticed, and then the
+  promise doesn't hold.
 - That a shutdown in the log is noticed, and that one from full is found to be so, and brings the
   maximum down to within 5% of what the meter read.
-- Reading the CSV files, and that a log is refused only when it should be.
+- Reading the CSV files, adding and forgetting rows, working out the routes from `via`, and that a
+  log is refused only when it should be.
 - How much of a cut a site would be down for in a replay, against a count that steps through the
   days. Also which days are replayed, that a site that's still down is replayed to the log's end,
-  and that a bank in service is counted at its maximum.
+  and that a bank in service is counted at its maximum, and a new one at its `--size`.
 - That the plan says so whenever it leaves out part of a cut, and in a log with no gap, that it
   names a site only then.
 - That no other choice of sites for the new banks saves more, against trying them all on small
@@ -208,7 +214,7 @@ a site that the plan hasn't already changed.
 - That each charger goes where it saves the most, how ties go, and that none is kept back that would
   help by itself. Also what a new charger stores, and when a cut is too long for a full bank. All are
   tested against a model that steps through the day.
-- Which used bank goes to a site that was picked, the advice on tests and chargers, and all the
-  printed reports, which round the limits outward.
+- Which used bank is tried, and which then goes to the site that was picked.
+- The advice on tests and chargers, and all the printed reports, which round the limits outward.
 - That repeated or reordered logs change nothing, whichever run the readings come in, and that the
   memory survives a crash, a power loss and two runs at once. A damaged one is refused.
