@@ -20,6 +20,24 @@ test "a quick shutdown after an hour's recharge doesn't condemn the bank" {
   expect limits_after([cut("A", 20, 27), cut("A", 28, 35, shutdown: 30)]) == (6650, 8450)
 }
 
+// The limits in Wh of a bank that's fitted at a 12,000 W charger. It's on the mains for so many
+// seconds, and then carries 1,000 W for two hours.
+fn limits_at_large_charger(rated_wh: Int, seconds: Int) -> (Int, Int) {
+  limits = fleet_of("A,", "x,{rated_wh}", [
+    install(0, "A", "x") + row(0, "A,load,1000") + row(0, "A,charger,12000") + row(0, "A,mains_on"),
+    row(seconds, "A,mains_off") + row(seconds + 2 * hour, "A,shutdown"),
+    row(seconds + 3 * hour, "A,mains_on"),
+  ]).limits["x"]
+
+  (limits.at_least / 3600, limits.at_most / 3600)
+}
+
+test "however large its charger, a bank is only sure to be full after four hours" {
+  expect limits_at_large_charger(4800, 50 * 60) == (1900, 4800)
+  expect limits_at_large_charger(4800, 3 * hour) == (1900, 3300)
+  expect limits_at_large_charger(each(4800, 4801), 4 * hour) == (1900, 2100)
+}
+
 test "a shutdown from full measures a bank that lasted longer than it did before" {
   second = row(99 * hour, "A,mains_off") + row(99 * hour + 4 * 60, "A,shutdown")
   expect limits_after([cut("A", 20, 25), row(20 * hour + 3 * 60, "A,shutdown"), second]) == (63, 70)
