@@ -69,7 +69,7 @@ pub fn evidence_of(stretch: Stretch) -> Finding {
   claim every life: Life, rated: Joules {
     (before, after) = (life.at(stretch.start), life.at(stretch.end))
     if life.only_fades(rated)
-        and real.could_follow(stretch.supply, stretch.end - stretch.start, before, after)
+        and real.could_follow(stretch.supply, rated, stretch.end - stretch.start, before, after)
         and (if stretch.supply is :ran_out { before.charge == 0 and after.charge == 0 }) {
       result.is_true_of(life)
     }

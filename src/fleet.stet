@@ -177,7 +177,7 @@ fn Fleet.limits_of(self, bank: Name, rated: Joules, stays: [Stay], log: Log) -> 
   // Every finding is true, and none is about the future.
   prove every finding in found { finding.end <= @now }
   prove every life: Life {
-    if life.only_fades(rated) and life.bears_out(log, bank) {
+    if life.only_fades(rated) and life.bears_out(log, bank, rated) {
       every finding in found { finding.is_true_of(life) }
     }
   } by {

@@ -178,10 +178,18 @@ data Period {
   is_busy: Bool,
   meter: MeterPercent,
   charge: ChargePercent,
+  takes_any_offer: Bool = false,  // Otherwise it takes no more than half of its rating in an hour.
 }
 
 // A real bank, in hundredths of a watt-minute, with the log that its site would write.
-type RealSite { capacity: Int, charge: Int, minute: Int = 0, power: Power = :mains, log: Text = "" }
+type RealSite {
+  capacity: Int,
+  charge: Int,
+  charger: Int,
+  minute: Int = 0,
+  power: Power = :mains,
+  log: Text = "",
+}
 
 fn RealSite.note(edit self, cells: Str) { @log += row(@minute * 60, "A,{cells}") }
 
@@ -196,7 +204,8 @@ fn RealSite.live(edit self, period: Period) {
   @note("load,{load}")
   end = @minute + period.minutes
   if @power != :neither {
-    @charge = min(@charge + 2000 * period.charge * period.minutes, @capacity)
+    taken = if period.takes_any_offer { @charger } else { min(@charger, 5000) }
+    @charge = min(@charge + taken * period.charge * period.minutes, @capacity)
   } else if @charge >= load * period.meter * period.minutes {
     @charge -= load * period.meter * period.minutes
   } else {
@@ -212,11 +221,28 @@ test "a simulated bank's real capacity is always within its limits" (
   first_charge: Percent,
   periods: List<Period>,
 ) {
+  expect_within_limits(health, first_charge, periods, 2000)
+}
+
+type Kilowatts = Int where 0 <= it <= 1000
+
+test "and so it is at a charger of any size" (
+  health: Percent,
+  first_charge: Percent,
+  periods: List<Period>,
+  charger: Kilowatts,
+) {
+  expect_within_limits(health, first_charge, periods, 1000 * charger)
+}
+
+fn expect_within_limits(health: Percent, first_charge: Percent, periods: [Period], charger: Int) {
   capacity = 100 * health * 6000
-  var site = RealSite { capacity, charge: capacity * first_charge / 100 }
+  var site = RealSite { capacity, charge: capacity * first_charge / 100, charger }
+  site.note("charger,{charger}")
+  site.note("mains_on")
   site.live(Period { power: :mains, minutes: 1, is_busy: false, meter: 100, charge: 50 })
   for period in periods { site.live(period) }
-  limits = fleet_of("A,", "x,10000", [commission("A"), install(0, "A", "x"), site.log]).limits["x"]
+  limits = fleet_of("A,", "x,10000", [install(0, "A", "x"), site.log]).limits["x"]
 
   // The log rounds each shutdown down to a whole second, in which the site draws up to 2,100 J.
   rounding = 2100 * site.log.count("shutdown")

@@ -24,14 +24,22 @@ pub spec fn Life.only_fades(self, rated: Int) -> Bool {
 }
 
 // Whether this supply could take a bank from one state to the other in so many seconds. The load is
-// within 5% of its reading, and the bank stores at least half of what it's offered, until it's
-// full. Capacity that fades may take its charge with it.
-pub spec fn could_follow(supply: Supply, seconds: Int, before: State, after: State) -> Bool {
+// within 5% of its reading. Until it's full, the bank stores at least half of what it's offered, or
+// a quarter of its rating in an hour if that's less. Capacity that fades may take its charge with
+// it.
+pub spec fn could_follow(
+  supply: Supply,
+  rated: Int,
+  seconds: Int,
+  before: State,
+  after: State,
+) -> Bool {
   match supply {
     :battery(load) => 100 * (before.charge - after.charge) >= 95 * load * seconds
       and 100 * (after.missing() - before.missing()) <= 105 * load * seconds
     :charging(charger) => after.charge - before.charge <= charger * seconds
-      and 2 * after.missing() <= max(2 * before.missing() - charger * seconds, 0)
+      and 4 * after.missing()
+        <= max(4 * before.missing() - min(2 * charger, rated / 3600) * seconds, 0)
     :down(_) => after.charge <= before.charge and after.missing() <= before.missing()
     :ran_out | :early(_) | :unknown => true
   }
@@ -39,7 +47,7 @@ pub spec fn could_follow(supply: Supply, seconds: Int, before: State, after: Sta
 
 // Whether the log is right about this bank: about its tests, and about each second that it spent at
 // a site, from its last test up to that site's last row. A test may leave it with any charge.
-pub spec fn Life.bears_out(self, log: Log, bank: Name) -> Bool {
+pub spec fn Life.bears_out(self, log: Log, bank: Name, rated: Int) -> Bool {
   tested = last_test(log.banks, bank)
   (every entry in log.banks {
     if entry.bank == bank and entry.event is :tested(reading) {
@@ -50,7 +58,7 @@ pub spec fn Life.bears_out(self, log: Log, bank: Name) -> Bool {
       every second in tested..=(entries.last()?.time else -1) {
         if logged_bank(log.banks, site, second) == bank {
           was_there = second > tested and logged_bank(log.banks, site, second - 1) == bank
-          @bears_out_second(entries, second, was_there)
+          @bears_out_second(entries, rated, second, was_there)
         }
       }
     }
@@ -59,13 +67,15 @@ pub spec fn Life.bears_out(self, log: Log, bank: Name) -> Bool {
 pub spec fn Life.bears_out_second(
   self,
   entries: [SiteEntry],
+  rated: Int,
   second: Int,
   was_there: Bool,
 ) -> Bool {
   ran_out = logged.site_at(entries, second - 1).runs_out(logged.rows_at(entries, second))
   supply = logged.site_at(entries, second).supply()
   (if ran_out and was_there { @at(second).charge == 0 })
-    and (entries.last()?.time == second or could_follow(supply, 1, @at(second), @at(second + 1)))
+    and (entries.last()?.time == second
+      or could_follow(supply, rated, 1, @at(second), @at(second + 1)))
 }
 
 // Rule 3 in NOTES.md: the maximum is true of the bank now, and the minimum was true of it `since`.
@@ -83,7 +93,7 @@ pub spec fn limits_are_true(limits: Limits, log: Log, bank: Name, now: Int) -> B
   opaque
 
   every life: Life {
-    if life.only_fades(limits.rated) and life.bears_out(log, bank) {
+    if life.only_fades(limits.rated) and life.bears_out(log, bank, limits.rated) {
       life.is_within(limits, max(now - 180 * 24 * 3600, last_test(log.banks, bank)), now)
     }
   }
@@ -102,12 +112,15 @@ pub spec fn last_test(entries: [BankEntry], bank: Name) -> Int {
 }
 
 // What holds of each second holds of a run of them.
-pub proof fn Life.adds_up(self, supply: Supply, start: Int, end: Int) {
+pub proof fn Life.adds_up(self, supply: Supply, rated: Int, start: Int, end: Int) {
   require start <= end
   require @at(start).missing() >= 0
-  require every second in start..end { could_follow(supply, 1, @at(second), @at(second + 1)) }
-  decreases end - start
-  claim could_follow(supply, end - start, @at(start), @at(end))
+  require every second in start..end {
+    could_follow(supply, rated, 1, @at(second), @at(second + 1))
+  }
 
-  if start < end { @adds_up(supply, start, end - 1) }
+  decreases end - start
+  claim could_follow(supply, rated, end - start, @at(start), @at(end))
+
+  if start < end { @adds_up(supply, rated, start, end - 1) }
 }

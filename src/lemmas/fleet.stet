@@ -13,7 +13,7 @@ proof fn shown_is_true(
 ) {
   require since == real.last_test(log.banks, bank)
   require follow_log(fleet.timelines, log) and is_logged(stay, bank, log)
-  require life.only_fades(rated) and life.bears_out(log, bank)
+  require life.only_fades(rated) and life.bears_out(log, bank, rated)
   claim every finding: Finding {
     if shows(fleet.timelines, stay, since, finding) { finding.is_true_of(life) }
   }
@@ -44,14 +44,14 @@ proof fn part_is_true(
   require log.sites.get(stay.site) == entries and is_logged(stay, bank, log)
   require stretch.supply is :unknown or timeline.is_as_logged(stretch, entries)
   require entries.last() is some(last) and stretch.end <= last.time
-  require life.only_fades(rated) and life.bears_out(log, bank)
+  require life.only_fades(rated) and life.bears_out(log, bank, rated)
   claim if stretch.within(max(stay.from, since), stay.end()) is some(part) {
     evidence_of(part).is_true_of(life)
   }
 
   if stretch.within(max(stay.from, since), stay.end()) is some(part) {
     if part.supply is not (:ran_out | :early(_) | :unknown) {
-      life.adds_up(part.supply, part.start, part.end)
+      life.adds_up(part.supply, rated, part.start, part.end)
     }
   }
 }
