@@ -11,7 +11,7 @@
 
 ## Rules that must always hold
 1. A cut that my batteries survived proves a minimum, and only that. It never lowers their maximum.
-2. A shutdown after a partial recharge is never read as full capacity.
+2. A shutdown after a partial recharge is never read as full capacity, however large the charger.
 3. While the log is right, a bank never holds more than the maximum that I'm shown. It held at least
    the minimum 180 days ago, or at its last test if that's later. So a bank that hasn't faded since
    then is between its limits, and one that has may now hold less than its minimum, by as much as it
@@ -72,6 +72,8 @@
 **The limits**
 - A real load or capacity is taken to be 95% to 105% of its reading, and a bank to store between
   half and all of what its charger offers. If a charger does worse, a sound bank looks weak.
+- A bank may take only half of its rating in an hour, so the limits count on its storing no more than
+  a quarter of its rating in one. It may still have stored all that was offered.
 - A minimum counts for 180 days, and a maximum doesn't lapse. Nothing is taken off for fading within
   those days, so the plan can move a used bank that no longer holds its minimum (rule 3).
 - "Now" is the time of the log's last row, for the 180 days and for the replay.
@@ -88,7 +90,7 @@
   routes in normal use, which overstates what it loses.
 - A lost minute is worth the same at every tower.
 - A replay starts with full banks, and they're full again after a gap. They store three quarters of
-  what the charger offers. A site with no bank is down for every cut.
+  what the charger offers, however large it is. A site with no bank is down for every cut.
 - A used bank that stands in for a new one has to save as much there, with the other new banks in
   place. Stand-ins are listed first among the used banks, the one that saves the most at the top.
 - No new bank goes where it saves nothing. But its saving shows as 0 if it's no use until a

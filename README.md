@@ -141,17 +141,19 @@ program leaves out because it thinks that a row was lost. Finding gaps is only t
 - The promise above, for every log and every bank, however it moves, fades or is tested. A bank is
   only ever in doubt if it has faded. That takes it that:
   - No bank gains capacity, or holds more than its rating.
-  - The log is right, to the second. Each load and test is 95% to 105% of its reading, a bank stores
-    half to all of what it's offered until it's full, and it's empty at a shutdown. src/logged.stet
-    says how rows are read, and src/real.stet what a bank is taken to do.
+  - The log is right, to the second. Each load and test is 95% to 105% of its reading, and a bank is
+    empty at a shutdown. src/logged.stet says how rows are read.
+  - A bank stores no more than it's offered. Until it's full, it stores at least half of that, or a
+    quarter of its rating in an hour if that's less. src/real.stet says what a bank is taken to do.
 - A cut that a bank survived never lowers its maximum.
 - It also gives the bank a minimum, unless it's in a gap or its load was unknown or not yet read.
   That's at least 95% of what the meter read from one row of the cut to the next, up to the bank's
   rating. It lasts until a shutdown, a test or 180 days. Adding up the parts of a cut that has rows
   in the middle, such as load readings, isn't proved.
 - Only a cut or a test raises a minimum, and the time since a site's last row never does.
-- No shutdown, however little the bank had recharged, takes its maximum below its real capacity,
-  so long as the log is right. Unless it was known to be full, its minimum stays too.
+- No shutdown takes a bank's maximum below its real capacity, however little it had recharged and
+  however large its charger, so long as the log is right. Unless it was known to be full, its minimum
+  stays too.
 - Once a spell of charging is found to have been enough to fill a bank's rating, a shutdown in the
   next cut sets both limits and ends any doubt, whatever was known before. A bank that outlasts its
   rating is the exception.

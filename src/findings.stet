@@ -54,7 +54,7 @@ pub spec fn last_fresh_start(findings: [Finding]) -> Int {
   )
 }
 
-pub fn evidence_of(stretch: Stretch) -> Finding {
+pub fn evidence_of(stretch: Stretch, rated: Joules) -> Finding {
   claim result.start == stretch.start and result.end == stretch.end and not result.starts_afresh()
 
   // A time on battery always counts as survived, and only the moment of a shutdown as one.
@@ -66,7 +66,7 @@ pub fn evidence_of(stretch: Stretch) -> Finding {
   claim (result.evidence is some(:shut_down)) == (stretch.supply is :ran_out)
 
   // If a real bank did what the stretch says, the finding is true of it.
-  claim every life: Life, rated: Joules {
+  claim every life: Life {
     (before, after) = (life.at(stretch.start), life.at(stretch.end))
     if life.only_fades(rated)
         and real.could_follow(stretch.supply, rated, stretch.end - stretch.start, before, after)
@@ -76,7 +76,7 @@ pub fn evidence_of(stretch: Stretch) -> Finding {
   }
 
   evidence: Evidence? = match stretch.supply {
-    :charging(charger) => :recharged(units.stored(charger, stretch.duration()))
+    :charging(charger) => :recharged(units.stored_by_bank(rated, charger, stretch.duration()))
     :battery(load) => :survived(units.drawn(load, stretch.duration()))
     :ran_out => :shut_down
     :down(_) => none

@@ -111,7 +111,7 @@ pub fn Fleet.fitted(self, bank: Name) -> Seconds {
 
 // The evidence behind a bank's limits.
 pub fn Fleet.findings_of(self, bank: Name) -> List<Finding> {
-  @evidence(@history.stays.get(bank) else [], last_test(@bank_entries, bank))
+  @evidence(@limits[bank].rated, @history.stays.get(bank) else [], last_test(@bank_entries, bank))
 }
 
 // A site or a bank may be dropped from its list, but only once the two have parted.
@@ -151,11 +151,11 @@ spec fn credits_cuts(
   since = Seconds(real.last_test(log.banks, bank))
   every cut: Finding {
     if cut.evidence is some(:survived(drawn))
-        and (any stay in stays { shows(timelines, stay, since, cut) })
+        and (any stay in stays { shows(timelines, limits.rated, stay, since, cut) })
         and cut.start > lapse(now)
         and (every later: Finding {
           if later.evidence is some(:shut_down) and later.start >= cut.start {
-            every stay in stays { not shows(timelines, stay, since, later) }
+            every stay in stays { not shows(timelines, limits.rated, stay, since, later) }
           }
         }) {
       limits.at_least >= min(drawn.least, limits.rated)
@@ -171,7 +171,7 @@ fn Fleet.limits_of(self, bank: Name, rated: Joules, stays: [Stay], log: Log) -> 
   claim credits_cuts(result, @timelines, stays, log, bank, @now)
 
   test = last_test(log.banks, bank)
-  found = @evidence(stays, test)
+  found = @evidence(rated, stays, test)
   spec since = test?.start else 0
 
   // Every finding is true, and none is about the future.
@@ -183,7 +183,7 @@ fn Fleet.limits_of(self, bank: Name, rated: Joules, stays: [Stay], log: Log) -> 
   } by {
     prove every stay in stays {
       every finding in found {
-        if shows(@timelines, stay, since, finding) { finding.is_true_of(life) }
+        if shows(@timelines, rated, stay, since, finding) { finding.is_true_of(life) }
       }
     } by {
       shown_is_true(self, stay, since, life, rated, bank, log)
@@ -199,7 +199,7 @@ fn Fleet.limits_of(self, bank: Name, rated: Joules, stays: [Stay], log: Log) -> 
 
 // A bank's last test and all that has happened to it since, in order, wherever it was. A test
 // overrules everything before it, and its time is when it ended.
-fn Fleet.evidence(self, stays: [Stay], test: Finding?) -> List<Finding> {
+fn Fleet.evidence(self, rated: Joules, stays: [Stay], test: Finding?) -> List<Finding> {
   proved require placement.follow_each_other(stays)
   proved require if test is some(finding) { is_point(finding) }
   claim findings.are_in_order(result) and tests_win_ties(result)
@@ -209,7 +209,7 @@ fn Fleet.evidence(self, stays: [Stay], test: Finding?) -> List<Finding> {
     result.has(finding)
       == (finding == Finding.at(lapse(@now), :aged)
         or finding == test
-        or any stay in stays { shows(@timelines, stay, test?.start else 0, finding) })
+        or any stay in stays { shows(@timelines, rated, stay, test?.start else 0, finding) })
   }
 
   // The sort keeps these two ahead of a stretch that begins at the same time.
@@ -224,10 +224,10 @@ fn Fleet.evidence(self, stays: [Stay], test: Finding?) -> List<Finding> {
       found.has(finding)
         == (finding == Finding.at(lapse(@now), :aged)
           or finding == test
-          or any earlier in stays[..done] { shows(@timelines, earlier, since, finding) })
+          or any earlier in stays[..done] { shows(@timelines, rated, earlier, since, finding) })
     }
 
-    found.append(@evidence_from(stay, since))
+    found.append(@evidence_from(rated, stay, since))
   }
 
   in_order(found)
@@ -261,21 +261,23 @@ fn in_order(take found: List<Finding>) -> List<Finding> {
 // The time before which a minimum is too old to rely on.
 pub fn lapse(now: Seconds) -> Seconds { max(now - minimum_lasts_days * seconds_per_day, 0) }
 
-fn Fleet.evidence_from(self, stay: Stay, since: Seconds) -> List<Finding> {
+fn Fleet.evidence_from(self, rated: Joules, stay: Stay, since: Seconds) -> List<Finding> {
   proved require not stay.ends_by(stay.from - 1)
   claim never_overlap(result) and every finding in result { not finding.starts_afresh() }
   claim every finding in result { stay.from <= finding.start and finding.end <= stay.end() }
   claim every finding: Finding {
-    result.has(finding) == shows(@timelines, stay, since, finding)
+    result.has(finding) == shows(@timelines, rated, stay, since, finding)
   }
 
   var found: List<Finding> = [Finding.at(stay.from, :unwatched)]
   site = @timelines.get(stay.site) else return found
-  found + site.between(max(stay.from, since), stay.end()).map(stretch => evidence_of(stretch))
+  found
+    + site.between(max(stay.from, since), stay.end()).map(stretch => evidence_of(stretch, rated))
 }
 
 spec fn shows(
   timelines: Map<Name, Timeline>,
+  rated: Joules,
   stay: Stay,
   since: Seconds,
   finding: Finding,
@@ -283,7 +285,7 @@ spec fn shows(
   finding == Finding.at(stay.from, :unwatched)
     or (timelines.get(stay.site) is some(site) and any stretch in site.stretches {
       stretch.within(max(stay.from, since), stay.end()) is some(part)
-        and finding == evidence_of(part)
+        and finding == evidence_of(part, rated)
     })
 }
 

@@ -15,13 +15,13 @@ proof fn shown_is_true(
   require follow_log(fleet.timelines, log) and is_logged(stay, bank, log)
   require life.only_fades(rated) and life.bears_out(log, bank, rated)
   claim every finding: Finding {
-    if shows(fleet.timelines, stay, since, finding) { finding.is_true_of(life) }
+    if shows(fleet.timelines, rated, stay, since, finding) { finding.is_true_of(life) }
   }
 
   if fleet.timelines.get(stay.site) is some(site) and log.sites.get(stay.site) is some(entries) {
     prove every stretch in site.stretches {
       if stretch.within(max(stay.from, since), stay.end()) is some(part) {
-        evidence_of(part).is_true_of(life)
+        evidence_of(part, rated).is_true_of(life)
       }
     } by {
       part_is_true(stretch, stay, since, entries, life, rated, bank, log)
@@ -46,7 +46,7 @@ proof fn part_is_true(
   require entries.last() is some(last) and stretch.end <= last.time
   require life.only_fades(rated) and life.bears_out(log, bank, rated)
   claim if stretch.within(max(stay.from, since), stay.end()) is some(part) {
-    evidence_of(part).is_true_of(life)
+    evidence_of(part, rated).is_true_of(life)
   }
 
   if stretch.within(max(stay.from, since), stay.end()) is some(part) {
