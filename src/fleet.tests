@@ -158,6 +158,13 @@ test "a bank proves nothing by a cut whose load was only read later" {
   expect fleet.limits["x"].at_least == 0 and fleet.limits["x"].at_most == fleet.limits["x"].rated
 }
 
+test "a dead site's meter doesn't measure its bank, even if it has given no other load" {
+  rows = row(0, "A,charger,2000") + row(0, "A,mains_on") + row(each(22, 30) * hour, "A,load,20")
+  cuts = cut("A", 20, 30, shutdown: 22) + cut("A", 50, 60, shutdown: 52)
+  limits = fleet_of("A,", "x,10000", [install(0, "A", "x"), rows, cuts]).limits["x"]
+  expect limits.at_least == 0 and limits.at_most == limits.rated
+}
+
 test "a bank at a site has to be listed, and so has the site" {
   still_there = Refusal { reason: "x is still at A, so both have to be listed" }
   expect fleet_of("A,", "", [install(0, "A", "x")]) fails still_there

@@ -125,6 +125,14 @@ test "the first load that counts covers the time around a 0, and around a dead s
     == "0-1 unknown, 1-2 battery(7), 2-3 battery(7), 3-3 ran_out, 3-4 down(7), 4-5 down(7), 5-6 unknown"
 }
 
+test "a load that's read as a site shuts down or comes back up isn't its first" {
+  cut: List<(Seconds, SiteEvent)> = [(1, :mains_off), (2, :shutdown), (3, :mains_on)]
+  at = each(1, 2)
+  rows = cut[..at] + [(Seconds(at + 1), SiteEvent.load(20))] + cut[at..]
+  expect replayed(rows + [(4, :load(1000))])
+    == "0-1 unknown, 1-2 battery(1000), 2-2 ran_out, 2-3 down(1000), 3-4 unknown"
+}
+
 test "a load that becomes unknown after the first one stays so until the next" {
   expect replayed([(1, :mains_off), (2, :load(7)), (3, :load(0)), (4, :load(8)), (5, :mains_on)])
     == "0-1 unknown, 1-2 battery(7), 2-3 battery(7), 3-4 unknown, 4-5 battery(8)"
