@@ -85,6 +85,11 @@ pub spec fn LoggedSite.after(self, rows: [SiteEntry]) -> LoggedSite {
   }
 }
 
+// Whether the site is up as this second begins, and doesn't shut down in it.
+pub spec fn runs_through(entries: [SiteEntry], second: Int) -> Bool {
+  not site_at(entries, second - 1).is_down and not has(rows_at(entries, second), :shutdown)
+}
+
 // A reading is the load from then on, unless it was taken while the site was off. In the second
 // when the site goes down or comes up, one that's under a quarter of its last load was.
 spec fn LoggedSite.load_after(self, rows: [SiteEntry], power_came_on: Bool) -> Watts? {
@@ -147,4 +152,17 @@ pub proof fn first_load_counts(entries: [SiteEntry], second: Int) {
   claim site_at(entries, second).first_load != 0
 
   if second >= 0 { first_load_counts(entries, second - 1) }
+}
+
+// A dead site's meter never gives the load that stands for all the time before it.
+pub proof fn first_load_is_a_running_load(entries: [SiteEntry], second: Int) {
+  decreases second + 1
+  claim if site_at(entries, second).first_load is some(load) {
+    site_at(entries, second - 1).first_load == load
+      or (runs_through(entries, second) and last_load(rows_at(entries, second)) == load)
+  } else {
+    (site_at(entries, second).load else 0) == 0
+  }
+
+  if second >= 0 { first_load_is_a_running_load(entries, second - 1) }
 }

@@ -293,6 +293,21 @@ test "banks that move, fade and are tested keep within limits that their cuts ha
   }
 }
 
+test "a site whose log begins with no load misleads no limit, whenever its meter is first read" (
+  seed: Int,
+  steps: Steps,
+  can_fade: Bool,
+) {
+  var region = Region.new(seed)
+  for edit site in region.sites {
+    site.log = site.log.replace(row(0, "{site.name},load,1000"), "")
+  }
+
+  region.live(steps, can_fade)
+  fleet = region.learned()
+  for bank in region.banks { bank.expect_within(fleet.limits[bank.name], region.now) }
+}
+
 test "a lost mains or generator row misleads no limit, once the next one has come" (
   seed: Int,
   steps: Steps,
