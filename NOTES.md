@@ -1,13 +1,7 @@
 # Notes
 
 ## Open questions
-- **Should the limits learn from the time before a site's first readings?** Here they don't, and only
-  the plan's replay uses it. If the load or charger was really different then, a right log would give
-  wrong limits, against rules 2 and 3. So a weak bank that only those cuts show is still counted at
-  its old maximum, and the plan may ask for a test of it instead of replacing it.
-- **Should a doubtful load be a first reading?** Here one that's read during a gap is, and so is one
-  in the second when the site shuts down or comes back up, since neither is ignored. If that was
-  really a dead site's meter, the earlier cuts are replayed at too low a load until it's forgotten.
+None.
 
 ## Rules that must always hold
 1. A cut that my batteries survived proves a minimum, and only that. It never lowers their maximum.
@@ -58,8 +52,9 @@
 - A shutdown that's missing from the log can't be noticed, unless the bank outlasts its maximum. The
   bank is credited with the whole cut.
 - A load read while the site is down, and a repeated shutdown, are ignored. In the second when a site
-  shuts down or comes back up, a load counts unless it's under a quarter of the last one. If the
-  site's log has had a gap and its load is unknown, it also has to be a quarter of the highest.
+  shuts down or comes back up, a load is ignored if the site has no first load yet, or if it's under
+  a quarter of the last one. If the site's log has had a gap and its load is unknown, it also has to
+  be a quarter of the highest.
 - After a load of 0 at a site that's up, the load is unknown until the next reading.
 - A run is refused whole for a row that's over a day in the future, an unknown name, two different
   readings at one time, or a bank that's installed before it has left its last site.
@@ -107,8 +102,9 @@
 **Before a site's first readings**
 - The replay takes a site's first load reading as its load for all the time before it, and its first
   charger reading likewise. Each is the earliest by its time, in whichever run it came.
-- A load of 0 isn't a first reading, and nor is one that's ignored because the site was down. The
-  first load that counts covers the time before and after those. A charger reading of 0 is a reading.
+- A load of 0 isn't a first reading, and nor is one that's read while the site is down, or in the
+  second when it shuts down or comes back up. The first load that counts covers the time before and
+  after those. A load that's read during a gap can be the first, and so can a charger reading of 0.
 - A load that becomes unknown after the first one, by a 0 or a gap, is unknown until the next.
 - Gaps, and the time before the first mains row, are left out all the same. Nothing is assumed for a
   site with no load reading, or no charger reading. With no charger reading, any power fills its bank.

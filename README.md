@@ -60,6 +60,8 @@ The replay takes a site's **first load reading** as its load for all the time be
 the load or charger was really different then. The limits don't rest on that guess, and learn nothing
 from it. So a weak bank that only those cuts show is still counted at its old maximum, which may be
 its rating, and the plan understates what it loses until a test or a later shutdown measures it.
+A dead site's meter can read almost nothing, so a site's first load is never one that was read while
+it was down, or in the second when it shut down or came back up.
 
 A bank that's already in the store **stands in for a new one** if it has proved enough to save as
 much at that site, and the whole plan loses less with the new one elsewhere. On a tie, the new banks
@@ -170,6 +172,7 @@ program leaves out because it thinks that a row was lost. Finding gaps is only t
 **Proved of the plan:**
 - The replay is never given a first reading in place of a later one. Up to a site's last row, each
   second that's replayed has the reading at the time. If none has counted yet, it has the first.
+- A site's first load was read in a second when its rows have it up throughout.
 - If a site's log begins with a mains row and has no gap, the replay leaves out part of it for just
   two reasons: the load fell to 0 after its first reading, or a meter has no reading that counts.
 - In a replay, a site is only down during a cut, and a tower is out in exactly the seconds when it

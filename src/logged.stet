@@ -91,11 +91,13 @@ pub spec fn runs_through(entries: [SiteEntry], second: Int) -> Bool {
 }
 
 // A reading is the load from then on, unless it was taken while the site was off. In the second
-// when the site goes down or comes up, one that's under a quarter of its last load was.
+// when the site goes down or comes up, one that's under a quarter of its last load was, and so is
+// any that would be its first.
 spec fn LoggedSite.load_after(self, rows: [SiteEntry], power_came_on: Bool) -> Watts? {
   reading = last_load(rows) else return @load
   if @is_down and not power_came_on { return @load }
-  if (@is_down or has(rows, :shutdown)) and 4 * reading < (@load else 0) { return @load }
+  is_turning = @is_down or has(rows, :shutdown)
+  if is_turning and (@first_load is none or 4 * reading < (@load else 0)) { return @load }
   reading
 }
 

@@ -466,11 +466,16 @@ fn Builder.read_meters(edit self, now: Seconds, instant: [SiteEntry], is_turning
 }
 
 // What a meter reads while the site is off isn't the site's load. As the site turns, only the size
-// of the reading shows which it is.
+// of the reading shows which it is, and that takes an earlier load to compare it with.
 fn Builder.read_load(edit self, now: Seconds, watts: Watts, is_turning: Bool) {
   if @timeline.load == watts { return }
   @last_load_change = now
-  was_running = if is_turning { watts * 4 >= (@last_load else 0) } else { not @is_down }
+  was_running = if is_turning {
+    @timeline.first_load is not none and watts * 4 >= (@last_load else 0)
+  } else {
+    not @is_down
+  }
+
   if was_running {
     // After a gap, the last load may itself have been read while the site was off.
     is_in_question = @timeline.load is none and not @timeline.gaps.is_empty()
