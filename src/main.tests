@@ -848,3 +848,80 @@ test "a first load covers neither a gap nor a later 0, and nothing is assumed wi
       """
   })
 }
+
+test "a large charger, a dead site's meter and a visit's mains row mislead nothing" with scenarios {
+  rows = """
+    2026-12-01 00:00,Shika,install,,B1
+    2026-12-01 00:00,Shika,load,1000,
+    2026-12-01 00:00,Shika,charger,12000,
+    2026-12-01 00:00,Shika,mains_on,,
+    2026-12-01 00:50,Shika,mains_off,,
+    2026-12-01 02:50,Shika,shutdown,,
+    2026-12-01 04:00,Shika,mains_on,,
+    2026-12-01 00:00,Kudan,install,,B2
+    2026-12-01 00:00,Kudan,load,1000,
+    2026-12-01 00:00,Kudan,charger,12000,
+    2026-12-01 00:00,Kudan,mains_on,,
+    2026-12-01 04:00,Kudan,mains_off,,
+    2026-12-01 06:00,Kudan,shutdown,,
+    2026-12-01 07:00,Kudan,mains_on,,
+    2026-12-01 00:00,Zaria,install,,B3
+    2026-12-01 00:00,Zaria,charger,2400,
+    2026-12-01 00:00,Zaria,mains_on,,
+    2026-12-02 10:00,Zaria,mains_off,,
+    2026-12-02 12:00,Zaria,shutdown,,
+    2026-12-02 16:00,Zaria,mains_on,,
+    2026-12-02 12:00,Zaria,load,20,
+    2026-12-02 16:00,Zaria,load,30,
+    2026-12-03 00:00,Zaria,load,1000,
+    2026-12-03 00:00,,test,2000,B3
+    2026-12-01 00:00,Maigana,install,,B4
+    2026-12-01 00:00,Maigana,load,1000,
+    2026-12-01 00:00,Maigana,charger,2400,
+    2026-12-01 00:00,Maigana,mains_on,,
+    2026-12-02 00:00,Maigana,load,1200,
+    2026-12-02 00:00,Maigana,charger,3000,
+    2026-12-02 00:00,Maigana,mains_on,,
+    2026-12-02 10:00,Maigana,mains_off,,
+    2026-12-02 12:00,Maigana,shutdown,,
+    2026-12-02 15:00,Maigana,mains_on,,
+    """
+
+  with_rated_region(
+    "Shika, Kudan, Zaria, Maigana,",
+    "B1,4800 B2,4800 B3,9600 B4,9600",
+    rows,
+    () => {
+      expect output(learn_region) == """
+        Added 34 new rows.
+
+        Limits that changed
+        Bank  Site       Was (Wh)        Now (Wh)
+        B1    Shika    0 to 4,800  1,900 to 4,800
+        B2    Kudan    0 to 4,800  1,900 to 2,100
+        B3    Zaria    0 to 9,600  1,900 to 2,100
+        B4    Maigana  0 to 9,600  2,280 to 2,520
+
+        Gaps in the log, which were left out
+        Site     Time              Problem
+        Maigana  2026-12-02 00:00  the mains came on twice, with no mains_off between
+        """
+      expect output("plan --why") == """
+        Replayed the cuts from 2026-11-03 00:00 to 2026-12-03 00:00.
+        Tower-minutes lost: 462 with today's banks, and 462 with this plan.
+        That leaves out 1 gap in the log.
+
+        Still lost with this plan
+        Site     Relays for  Not recharged (min)  Cut too long (min)
+        Zaria             0                    0                 234
+        Maigana           0                    0                 174
+        Kudan             0                    0                  54
+        (all)             -                    0                 462
+
+        Sites that need a proper test
+        Site   Bank      Holds (Wh)  At stake (min)  Why
+        Shika  B1    1,900 to 4,800              76  shut down when it may not have been full
+        """
+    },
+  )
+}

@@ -82,6 +82,19 @@ test "a gap leaves the load alone unless it changed in the time in question" {
   ]).load == 7
 }
 
+test "a load that's read with the row that shows a gap counts from then on" {
+  earlier: List<(Seconds, SiteEvent)> = each([], [(1, :load(8))], [(1, :load(6))])
+  timeline = site(earlier + [(2, :load(8)), (2, :mains_on), (3, :mains_off), (4, :mains_on)])
+  expect shown(timeline.between(1, 4)) == "1-2 unknown, 2-3 charging(9), 3-4 battery(8)"
+  expect timeline.gaps == [Gap { time: 2, fault: :no_mains_off }]
+}
+
+test "but not if the site is down before or after that second, or the load is a dead site's" {
+  expect site([(2, :load(8)), (2, :shutdown)]).load is none
+  expect site([(1, :shutdown), (2, :load(8)), (2, :mains_on)]).load is none
+  expect site([(1, :load(8)), (2, :load(1)), (2, :shutdown), (2, :mains_on)]).load is none
+}
+
 test "a shutdown with the power on says nothing about the bank" {
   timeline = site([(1, :mains_off), (2, :generator_on), (5, :shutdown), (9, :mains_on)])
   expect shown(timeline.stretches) == "0-1 charging(9), 1-2 battery(7), 2-5 unknown, 5-9 down(7)"
