@@ -254,6 +254,13 @@ pub fn build(entries: [SiteEntry]) -> Timeline {
     result.first_load == site.first_load and result.first_charger == site.first_charger
   }
 
+  // A load that's read at a running site is known after that second, whatever gap the rows show.
+  claim if entries.last() is some(last)
+      and logged.runs_through(entries, last.time)
+      and logged.last_load(logged.rows_at(entries, last.time)) is some(reading) {
+    result.load == usable(reading)
+  }
+
   var now = entries.first()?.time else return Timeline {}
   var builder = Builder {
     mains: Source { is_on: none, since: now },
@@ -397,6 +404,13 @@ fn Builder.apply(edit self, now: Seconds, instant: [SiteEntry]) {
         and @timeline.gaps.is_empty() {
       @is_sure_of(site.after(instant))
     }
+  }
+
+  claim if not old @is_down
+      and old @timeline.load != 0
+      and not has(instant, :shutdown)
+      and logged.last_load(instant) is some(reading) {
+    @timeline.load == usable(reading)
   }
 
   claim @timeline.gaps.size >= old @timeline.gaps.size

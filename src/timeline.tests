@@ -218,3 +218,20 @@ test "whatever rows came before a shutdown, the cut after it is read as a cut" (
   expect site(rest).between(now + 4, now + 6).map(stretch => stretch.supply)
     == [:battery(7), :ran_out, :down(7)]
 }
+
+test "whatever gaps a visit's rows show, its load lasts through the next cut" (
+  steps: List<(Bool, SiteEvent)>,
+  generator_rows: (Bool, Bool),
+) {
+  var now = 0, rest = List<(Seconds, SiteEvent)>()
+  for (is_later, event) in steps {
+    if is_later { now += 1 }
+    rest.push((now, event))
+  }
+
+  rest.extend([(now + 1, :mains_on), (now + 2, :load(8)), (now + 2, :mains_on)])
+  if generator_rows.0 { rest.push((now + 2, :generator_off)) }
+  if generator_rows.1 { rest.push((now + 2, :generator_on)) }
+  rest.extend([(now + 3, :mains_off), (now + 4, :mains_on)])
+  expect site(rest).load == 8
+}
