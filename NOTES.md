@@ -1,7 +1,11 @@
 # Notes
 
 ## Open questions
-None.
+- **Should a very low load count in the second of the row that shows a gap?** Here it does, like any
+  other, if the log has the site up. But if a flicker at a dead site lost its `mains_off`, the next
+  `mains_on` looks just like a visit's. A dead meter's 40 W in that second then passes for the load,
+  and can make a sound bank look weak until the row is forgotten. Asking for a quarter of the last
+  load would stop that, and would also throw away a real fall in the load.
 
 ## Rules that must always hold
 1. A cut that my batteries survived proves a minimum, and only that. It never lowers their maximum.
@@ -38,7 +42,9 @@ None.
   The time in question proves nothing, and isn't replayed. For a lost `generator_on`, it goes back
   to the site's last generator row or shutdown, since a generator can run on from cut to cut.
 - A shutdown shows that the generator has stopped, even if it has no `generator_off`.
-- If the load changed in the time in question, it's unknown until the next reading.
+- If the load changed in the time in question, it's unknown until the next reading. One that's read
+  in the second of the row that shows the gap counts from then on, if the log has the site up both
+  before and after that second, and it isn't ignored as a dead site's (below).
 - A lost row can go unnoticed until the next for that source of power, and two in a row for good.
   So a lost `mains_on` can make a minimum too high until the next cut.
 - A site that shut down proves nothing more until power comes on, even if it goes off again first.

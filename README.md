@@ -114,13 +114,17 @@ All are CSV with a header, and numbers are whole, with no commas.
 
 | Event | Meaning |
 |-|-|
-| `mains_off`, `mains_on` | The grid failed or came back. Begin a site's log with one of them, or `mains_off` if it has no grid. |
+| `mains_off`, `mains_on` | The grid failed or came back. Begin a site's first log with one of them, or `mains_off` if it has no grid. |
 | `generator_on`, `generator_off` | The generator took the load, or stopped. |
 | `shutdown` | The batteries ran out. The site is down until it has power again. |
 | `load` | From now on, the site draws `value` watts. |
 | `charger` | From now on, the charger offers the bank `value` watts. |
 | `install`, `remove` | `bank` was fitted or taken out. Fitting one sends the old one to the store. |
 | `test` | A proper test found that `bank` holds `value` Wh. Its time is when it ended, and it needs no site. |
+
+The opening mains row belongs **only in a site's first log**. In a later one, it looks as if a row was
+lost, so the time since the last mains row is reported as a gap and left out. A load that's read in
+the same second still counts from then on, if the log has the site up both before and after it.
 
 NOTES.md has the assumptions about meters, chargers and aging, and what's made of a lost row.
 
@@ -161,6 +165,8 @@ program leaves out because it thinks that a row was lost. Finding gaps is only t
   rating is the exception.
 - Each second at a site is read as its rows say, or else as unknown. If its log begins with a mains
   row and has no gap, every second is read as they say.
+- If a log ends with a load that's read while its site is up throughout that second, that's the
+  site's load, whatever gaps there are, unless it's 0. That it lasts into later cuts is only tested.
 - A site is taken to be still down exactly when its rows show a shutdown and no power since.
 
 **Proved of where banks are:**
@@ -200,8 +206,8 @@ a site that the plan hasn't already changed.
 
 **Only tested:**
 - That a complete log has no gap, and that a lost mains or generator row is noticed and then
-  misleads no limit, in a simulated region. NOTES.md says which losses can't be noticed, and then the
-  promise doesn't hold.
+  misleads no limit, in a simulated region. NOTES.md says which losses can't be noticed, and when one
+  can let a dead site's meter pass for a load. Then the promise doesn't hold.
 - That a shutdown in the log is noticed, and that one from full is found to be so, and brings the
   maximum down to within 5% of what the meter read.
 - Reading the CSV files, adding and forgetting rows, working out the routes from `via`, and that a

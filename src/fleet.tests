@@ -125,9 +125,15 @@ test "what the meter falls to as the site shuts down isn't its load" {
 test "nor is it the load because a gap let a dead site's reading pass for the last one" {
   // The mains came and went at hour 23, and its mains_off was lost. The site was down until 24.
   lost = cut("A", 20, 23, shutdown: 22) + row(24 * hour, "A,mains_on")
-  readings = row(24 * hour, "A,load,{each(0, 40)}") + row(42 * hour, "A,load,40")
+  (time, watts) = each((24 * hour, 0), (24 * hour - 1, 0), (24 * hour - 1, 40))
+  readings = row(time, "A,load,{watts}") + row(42 * hour, "A,load,40")
   later = cut("A", 40, 50, shutdown: 42) + cut("A", 70, 80, shutdown: 72)
   expect limits_after([lost, readings, later]) == (1900, 2100)
+}
+
+test "a load that's read with a repeated mains_on is believed, however low it is" {
+  visit = row(24 * hour, "A,load,40") + row(24 * hour, "A,mains_on")
+  expect limits_after([visit, cut("A", 40, 50, shutdown: 42)]) == (76, 84)
 }
 
 test "a bank isn't credited with the time when its site drew nothing" {

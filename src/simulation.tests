@@ -58,6 +58,7 @@ type RealSite {
   load: Int = 1000,
   charger: Int = 2000,
   down_since: Int? = none,
+  seems_up: Bool = false,  // It's down, but a flicker's mains_off was lost.
   last_row: Int = 0,
   last_reading: Int = 0,
   loss: F64 = 0.0,  // The chance that a mains or a generator row is lost.
@@ -93,6 +94,7 @@ fn RealSite.flicker(edit self, edit rng: Rng, now: Int) {
     for event in ["mains_off", "mains_on"] { @note(now, event) }
   } else {
     for _ in 0..2 { @flip_mains(edit rng, now) }
+    @seems_up = @down_since is not none and @mains.was_lost
   }
 }
 
@@ -133,12 +135,16 @@ fn RealSite.change(edit self, edit rng: Rng, now: Int) {
   }
 
   if @down_since is none { return }
+
+  // A reading with a repeated mains_on, at a site that the log has up, can't be told from a
+  // visit's.
+  is_like_a_visit = @seems_up and @mains.is_on
   if @has_power() {
-    @down_since = none
+    (@down_since, @seems_up) = (none, false)
     if @last_reading != now and rng.chance(0.3) { @change_load(now, 1000 * (1 + rng.below(2))) }
   }
 
-  @read_standby(edit rng, now)
+  if not is_like_a_visit { @read_standby(edit rng, now) }
 }
 
 fn RealSite.shut_down(edit self, edit rng: Rng, time: Int) {

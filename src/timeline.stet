@@ -445,7 +445,8 @@ fn Builder.apply(edit self, now: Seconds, instant: [SiteEntry]) {
     has(instant, :shutdown)
   }
 
-  @read_meters(now, instant, is_turning)
+  was_up = not @is_down
+  fresh_load = @read_meters(now, instant, is_turning)
 
   // Without this, only a long search finds the proof.
   prove every site: LoggedSite {
@@ -462,10 +463,14 @@ fn Builder.apply(edit self, now: Seconds, instant: [SiteEntry]) {
   // A source that was off would have left the same two rows, so a dip doesn't show that it was on.
   if mains is :dipped { @mains.since = mains_since }
   if generator is :dipped { @generator.since = generator_since }
+
+  // A gap ends with the row that shows it, so it casts no doubt on what a running site draws now.
+  if was_up and not @is_down { @timeline.load = fresh_load else @timeline.load }
 }
 
-// `is_turning` says that the site goes down or comes back up in this instant.
-fn Builder.read_meters(edit self, now: Seconds, instant: [SiteEntry], is_turning: Bool) {
+// `is_turning` says that the site goes down or comes back up in this instant. Returns the load that
+// was read, if it counts.
+fn Builder.read_meters(edit self, now: Seconds, instant: [SiteEntry], is_turning: Bool) -> Watts? {
   var load: Watts? = none
   for at, entry in instant {
     invariant @timeline.charger == (logged.last_charger(instant[..at]) else old @timeline.charger)
@@ -477,6 +482,7 @@ fn Builder.read_meters(edit self, now: Seconds, instant: [SiteEntry], is_turning
 
   @timeline.first_charger = @timeline.first_charger else @timeline.charger
   if load is some(watts) { @read_load(now, watts, is_turning) }
+  if @timeline.load == load { load } else { none }
 }
 
 // What a meter reads while the site is off isn't the site's load. As the site turns, only the size
