@@ -925,3 +925,61 @@ test "a large charger, a dead site's meter and a visit's mains row mislead nothi
     },
   )
 }
+
+test "a new bank goes to a site that gains once a used bank has mended its relay" with scenarios {
+  rows = """
+    2026-12-01 00:00,Soba,install,,B1
+    2026-12-01 00:00,Soba,load,4000,
+    2026-12-01 00:00,Soba,charger,2400,
+    2026-12-01 00:00,Soba,mains_on,,
+    2026-12-02 10:00,Soba,mains_off,,
+    2026-12-02 11:12,Soba,shutdown,,
+    2026-12-02 14:00,Soba,mains_on,,
+    2026-12-01 00:00,Giwa,install,,B2
+    2026-12-01 00:00,Giwa,load,1000,
+    2026-12-01 00:00,Giwa,charger,2400,
+    2026-12-01 00:00,Giwa,mains_on,,
+    2026-12-02 10:00,Giwa,mains_off,,
+    2026-12-02 12:00,Giwa,shutdown,,
+    2026-12-02 14:00,Giwa,mains_on,,
+    2026-12-01 00:00,Kudan,install,,B3
+    2026-12-01 00:00,Kudan,load,1200,
+    2026-12-01 00:00,Kudan,charger,2400,
+    2026-12-01 00:00,Kudan,mains_on,,
+    2026-12-02 10:00,Kudan,mains_off,,
+    2026-12-02 11:52,Kudan,shutdown,,
+    2026-12-02 14:00,Kudan,mains_on,,
+    2026-12-01 00:00,,test,19000,U1
+    """
+
+  with_rated_region("Soba, Giwa,Soba Kudan,Soba", "B1,4800 B2,4800 B3,4800 U1,19200", rows, () => {
+    expect output(learn_region) == """
+      Added 22 new rows.
+
+      Limits that changed
+      Bank  Site        Was (Wh)          Now (Wh)
+      B1    Soba      0 to 4,800    4,560 to 4,800
+      B2    Giwa      0 to 4,800    1,900 to 2,100
+      B3    Kudan     0 to 4,800    2,128 to 2,352
+      U1    (store)  0 to 19,200  18,050 to 19,200
+      """
+    expect output("plan --new 1 --size 4800") == """
+      Replayed the cuts from 2026-11-02 14:00 to 2026-12-02 14:00.
+      Tower-minutes lost: 504 with today's banks, and 0 with this plan.
+
+      Fit new 4,800 Wh banks, in this order
+      Rank  Site   Relays for  Take out      Holds (Wh)  Saves (min)
+         1  Kudan           0  B3        2,128 to 2,352            0
+
+      Move used banks, in this order
+      Bank  Proved (Wh)  To    Relays for  Take out      Holds (Wh)  Saves (min)
+      U1         18,050  Soba           2  B1        4,560 to 4,800          390
+      B1          4,560  Giwa           0  B2        1,900 to 2,100          114
+
+      Left in the store
+      Bank      Holds (Wh)  Could serve
+      B3    2,128 to 2,352  nowhere that's proved
+      B2    1,900 to 2,100  nowhere that's proved
+      """
+  })
+}

@@ -263,3 +263,17 @@ test "a new bank is listed first, even if it saves nothing until its relay has a
   expect sites(fleet, plan.replacements) == ["B"] and plan.replacements[0].saving == 0
   expect reused(fleet, plan) == ["u to A"] and plan.lost_after == 0
 }
+
+test "a site isn't left with a used bank while a new one that would save more is kept back" {
+  // A's bank may hold more than a new one, but has proved less. B is cut off until A has `big`.
+  fleet = fleet_of("A, B,A", "a,10000 big,30000", [
+    equipped("A") + cut("A", 20, 40, shutdown: 29),
+    commission("B") + cut("B", 30, 39),
+    row(0, ",test,30000,big"),
+  ])
+
+  expect reused(fleet, plan_for(fleet, 0)) == ["big to A", "a to B"]
+  plan = plan_for(fleet, each(1, 2))
+  expect sites(fleet, plan.replacements) == ["B"] and reused(fleet, plan) == ["big to A"]
+  expect plan.lost_after == 0 and plan.spares.map(spare => spare.bank) == ["a"]
+}
