@@ -92,6 +92,14 @@ spec fn is_sound(plan: Plan, fleet: Fleet, request: Request) -> Bool {
       == saved_by(plan.replacements) + saved_by_reuses(plan.reuses)
 }
 
+// Whether every new bank is used, or another would save nothing at any site, even one that the plan
+// has given a used bank.
+spec fn keeps_back_no_help(plan: Plan, request: Request) -> Bool {
+  plan.replacements.size == request.new_banks or every tower in 0..plan.replayed.down.size {
+    saved_with(plan.replayed, tower, request.new_capacity) <= 0
+  }
+}
+
 // Whether a tower ends up with a bank of this rating.
 spec fn is_rated_after(
   plan: Plan,
@@ -201,6 +209,7 @@ fn rating_after(plan: Plan, fleet: Fleet, request: Request, tower: Size) -> Joul
 
 fn place_banks(fleet: Fleet, request: Request) -> Plan {
   claim is_sound(result, fleet, request)
+  claim keeps_back_no_help(result, request)
 
   // No plan loses more than placing the new banks first would, and on a tie it's that plan.
   claim is_better_or_same(result, plan_with(Draft.new(fleet, request.days), request, []))

@@ -1,7 +1,8 @@
+import random
 import ./helpers { Sketches, commission, cut, fleet_of, hour, install, row, sketched_fleet }
 
-fn plan_for(fleet: Fleet, new_banks: Size, days: Size = 30) -> Plan {
-  make(fleet, Request { new_banks, new_capacity: units.joules(9000), days })
+fn plan_for(fleet: Fleet, new_banks: Size, days: Size = 30, new_wh: Int = 9000) -> Plan {
+  make(fleet, Request { new_banks, new_capacity: units.joules(new_wh), days })
 }
 
 fn sites(fleet: Fleet, moves: [Move]) -> List<Text> {
@@ -90,9 +91,13 @@ test "carrying out a plan moves only banks that are free, and saves what it said
   spares: Spares,
 ) {
   fleet = sketched_fleet(sketches, spares.map(kwh => 2 * kwh))
-  plan = plan_for(fleet, banks)
+  expect_as_said(fleet, plan_for(fleet, banks), 9000)
+}
+
+// Carries out a plan, for a fleet in which site s0 has bank b0, and so on.
+fn expect_as_said(fleet: Fleet, plan: Plan, new_wh: Int) {
   var replay = Replay.new(fleet, 0, limits => limits.at_most), visited = Set<Size>()
-  var store = Set.of(List.filled_by(spares.size, at => "b{sketches.size + at}"))
+  var store = Set.of(fleet.limits.keys()).difference(fleet.history.placement.placed_banks())
   var moves: List<(Name?, Move)> = plan.replacements.map(move => (none, move))
   for reuse in plan.reuses { moves.push((reuse.bank, reuse.move)) }
 
@@ -104,7 +109,7 @@ test "carrying out a plan moves only banks that are free, and saves what it said
       _ = store.swap_remove(bank)
     }
 
-    replay.fit(move.tower, used.map(bank => fleet.limits[bank].at_least) else units.joules(9000))
+    replay.fit(move.tower, used.map(bank => fleet.limits[bank].at_least) else units.joules(new_wh))
     expect move.saving == before - replay.lost() and visited.add(move.tower)
     old_bank = fleet.network.towers[move.tower].name.replace("s", "b")
     expect move.takes_out == old_bank and store.add(old_bank)
@@ -276,4 +281,49 @@ test "a site isn't left with a used bank while a new one that would save more is
   plan = plan_for(fleet, each(1, 2))
   expect sites(fleet, plan.replacements) == ["B"] and reused(fleet, plan) == ["big to A"]
   expect plan.lost_after == 0 and plan.spares.map(spare => spare.bank) == ["a"]
+}
+
+// Up to eight sites whose cuts all begin at once, and up to three banks in the store. The first
+// sites draw the most, hold the most and relay for the most. `padding` more are listed, with no
+// rows.
+fn blackout(edit rng: random.Rng, padding: Int) -> Fleet {
+  var listed = List.filled_by(padding, at => "z{at},"), rows = List<Text>(), held = List<Int>()
+  for at in 0..1 + rng.below(8) {
+    relay = rng.below(at + 1)
+    listed.push(if relay == at { "s{at}," } else { "s{at},s{relay}" })
+    rows.extend([commission("s{at}"), install(0, "s{at}", "b{at}")])
+    rows.push(row(hour, "s{at},load,{500 + rng.below(6000 / (at + 1))}"))
+    rows.push(cut("s{at}", 2, 5 + rng.below(4)))
+    held.push(rng.below(10_000 / (at + 1)))
+  }
+
+  for _ in 0..rng.below(4) { held.push(rng.below(20_000)) }
+  for at, wh in held { rows.push(row(20 * hour, ",test,{wh},b{at}")) }
+  fleet_of(listed.join(" "), List.filled_by(held.size, at => "b{at},20000").join(" "), rows)
+}
+
+// Plans for a few blackouts, on networks small and large. Any used bank may be stronger than a new
+// one.
+fn plan_blackouts(seed: Int, check: fn(Fleet, Size, Int, Plan)) {
+  var rng = random.new(seed)
+  for padding in [0, 0, 0, 0, 0, 21, 21, 21] {
+    fleet = blackout(edit rng, padding)
+    (banks, new_wh) = (Size(1 + rng.below(6)), 1000 + rng.below(6000))
+    check(fleet, banks, new_wh, plan_for(fleet, banks, new_wh: new_wh))
+  }
+}
+
+test "after a blackout, a plan does what it says, and leaves no bank over that would help" (
+  seed: Int,
+) {
+  plan_blackouts(seed, (fleet, banks, new_wh, plan) => {
+    expect_as_said(fleet, plan, new_wh)
+    changed = plan.replacements.map(move => move.tower) + plan.reuses.map(reuse => reuse.move.tower)
+    strongest = plan.spares.map(spare => fleet.limits[spare.bank].at_least).max() else 0
+    for tower in 0..fleet.network.towers.size {
+      expect plan.replacements.size == banks
+        or plan.replayed.saving(tower, units.joules(new_wh)) <= 0
+      expect changed.has(tower) or plan.replayed.saving(tower, strongest) <= 0
+    }
+  })
 }
