@@ -30,6 +30,8 @@
 11. Every second that's still lost is blamed on exactly one site and one cause.
 12. The plan never uses a first reading in place of a later one that applies.
 13. I get the same plan whether the readings come before the alarms, with them or in a later run.
+14. Before chargers, a new bank is kept back only if it would save nothing at any site, once the
+    plan's other banks are in place.
 
 ## Other rules
 **The log**
@@ -94,10 +96,13 @@
   what the charger offers, however large it is. A site with no bank is down for every cut.
 - A used bank that stands in for a new one has to save as much there, with the other new banks in
   place. Stand-ins are listed first among the used banks, the one that saves the most at the top.
-- No new bank goes where it saves nothing. But its saving shows as 0 if it's no use until a
-  stand-in, which is listed below it, reaches its relay.
+- No new bank goes where it saves nothing. But its saving shows as 0 if it's no use until a used
+  bank, which is listed below it, reaches its relay.
 - The other used banks are then placed one at a time, each where it saves the most. Of those that
   save the same, the weakest goes. A bank in doubt is relied on for nothing. No site changes twice.
+- If new banks that were left over are then placed, the other used banks keep their sites. They're
+  listed afresh, stand-ins or not: next is the one that saves the most, of those in the store by
+  then. Any further moves come after them.
 - A bank left in the store is a spare for the sites whose recent cuts it would all have covered.
 - A site that keeps its bank needs a test if the bank is in doubt or a reading is missing. It also
   does if the limits are over a quarter of the rating apart, and the bank either shut down during

@@ -72,6 +72,10 @@ stay where they'd save the most on their own. The plan may not be the best possi
 - A freed bank goes where it saves the most, even if a used one would have gone there.
 - A bank that the plan takes out of a site never stands in for a new one.
 
+New banks that are **left over** then go wherever they'd still save something, as behind a relay that
+a used bank has mended. One can take the place of a used bank, which is then free to go elsewhere.
+New banks are listed first all the same, so one that needs a later move can show a saving of 0.
+
 `plan --chargers 5 --watts 6000` also places **new chargers**, one at a time, each where it saves
 the most on top of every earlier move. Ties go to the site that relays for more, then by name. A
 charger "Offers" its watts, or half the rating of the bank that its site ends up with if that's
@@ -189,7 +193,8 @@ program leaves out because it thinks that a row was lost. Finding gaps is only t
   nothing if it's in doubt.
 - Stand-ins aside, the site for a used bank is picked by trying one bank from the store at each site
   that has a weaker one and hasn't been changed. The pick is where that bank saves the most.
-- A plan uses no more new banks than you have.
+- A plan uses no more new banks than you have. Before chargers, it only keeps one back if that would
+  save nothing at any site, with the plan's other banks in place.
 - Before chargers, a plan loses less than the one that the program makes by placing the new banks
   first, or else it's that very plan.
 - A plan uses no more chargers than you have, and gives no site two. Each saves something. The replay
@@ -202,7 +207,8 @@ program leaves out because it thinks that a row was lost. Finding gaps is only t
   cut full. What those replays make of a cut is only tested.
 
 **Checked on every run:** each used bank that the plan moves is at no other site by then, and goes to
-a site that the plan hasn't already changed.
+a site that the plan hasn't already changed. Placing the new banks that were left over makes the plan
+lose less.
 
 **Only tested:**
 - That a complete log has no gap, and that a lost mains or generator row is noticed and then

@@ -10,6 +10,9 @@ import ./units { Joules }
 // The most ways to equip one route that are tried. That's all of them, for up to 12 weak sites.
 pub const usual_effort = 4096
 
+// This tries only the ways to equip 6 weak sites, for banks that may be placed many times over.
+pub const quick_effort = 64
+
 pub data Allocation { towers: List<Size>, is_best: Bool }
 
 data Choice { lost: Int, towers: List<Size> }

@@ -3,7 +3,7 @@
 // A bank that's in service gets the benefit of the doubt, and is counted at its maximum, so that
 // scarce banks go only where the old ones are known to be too weak. A used bank that's moved
 // gets none, and is counted at the minimum that it has proved.
-import ./allocation { Allocation }
+import ./allocation { Allocation, quick_effort }
 import ./fleet { Fleet, seconds_per_day }
 import ./input { Name }
 import ./inspection { Inspection }
@@ -215,6 +215,55 @@ fn place_banks(fleet: Fleet, request: Request) -> Plan {
   claim is_better_or_same(result, plan_with(Draft.new(fleet, request.days), request, []))
 
   today = Draft.new(fleet, request.days)
+  top_up(with_stand_ins(today, request), today, request)
+}
+
+// Gives the new banks that a plan has left over to the sites that would still gain from one. Used
+// banks may have mended their relays, or be weaker than a new one. Each bank that this frees may
+// mend another relay in its turn.
+fn top_up(first: Plan, today: Draft, request: Request) -> Plan {
+  proved require is_sound(first, today.fleet, request)
+  claim is_sound(result, today.fleet, request) and keeps_back_no_help(result, request)
+  claim is_better_or_same(result, first)
+
+  var plan = first
+  while plan.replacements.size < request.new_banks
+      and would_help(plan.replayed, request.new_capacity) {
+    invariant is_sound(plan, today.fleet, request) and is_better_or_same(plan, first)
+
+    left = request.new_banks - plan.replacements.size
+    more = allocation.allocate(plan.replayed, left, request.new_capacity, quick_effort).towers
+    towers = plan.replacements.map(move => move.tower) + more
+    offers = plan.reuses.map(reuse => Offer {
+      bank: reuse.bank,
+      capacity: plan.replayed.capacities[reuse.move.tower],
+      tower: reuse.move.tower,
+    })
+
+    next = carry_out(today, request, Allocation { towers, is_best: plan.is_best }, offers)
+    if next.lost_after >= plan.lost_after { panic("a stronger bank spoils no other move") }
+    plan = next
+  }
+
+  plan
+}
+
+// Whether a bank of this capacity would save anything at any site.
+fn would_help(replay: Replay, capacity: Joules) -> Bool {
+  claim result or every tower in 0..replay.down.size { saved_with(replay, tower, capacity) <= 0 }
+
+  for tower in 0..replay.down.size {
+    if replay.saving(tower, capacity) > 0 { return true }
+  }
+
+  false
+}
+
+// Places the new banks first, and lets used ones stand in for them if the plan then loses less.
+fn with_stand_ins(today: Draft, request: Request) -> Plan {
+  claim is_sound(result, today.fleet, request)
+  claim is_better_or_same(result, plan_with(today, request, []))
+
   var best = plan_with(today, request, [])
   towers = best.replacements.map(move => move.tower)
   if today.replay.down.size <= most_sites_for_trials {
@@ -254,11 +303,18 @@ fn improve_one_by_one(edit best: Plan, today: Draft, request: Request, towers: [
 fn plan_with(today: Draft, request: Request, offers: [Offer]) -> Plan {
   claim is_sound(result, today.fleet, request)
 
-  chosen = allocate_around(today.replay, request, offers)
+  carry_out(today, request, allocate_around(today.replay, request, offers), offers)
+}
+
+// Fits new banks at the chosen sites, and then sends these used ones, and any others that help.
+fn carry_out(today: Draft, request: Request, chosen: Allocation, offers: [Offer]) -> Plan {
+  proved require chosen.towers.size <= request.new_banks
+  claim is_sound(result, today.fleet, request)
+
   var draft = copy today
   replacements = draft.replace_in_order(chosen.towers, request.new_capacity)
 
-  // A stand-in stays in the store if its site has turned out to need a new bank after all.
+  // A used bank stays in the store if its site has turned out to need a new bank after all.
   reuses = draft.reuse(offers.filter(offer => not draft.changed.has(offer.tower)))
   Plan {
     start: today.start,
@@ -321,8 +377,8 @@ fn Draft.store(self) -> List<(Name, Joules)> {
     .sorted_by(pair => pair.1)
 }
 
-// Sends the stand-ins, and then whatever else in the store would help. Each bank that comes out
-// joins the store, and may be sent on in its turn.
+// Sends the banks that are waiting, and then whatever else in the store would help. Each bank that
+// comes out joins the store, and may be sent on in its turn.
 fn Draft.reuse(edit self, take waiting: List<Offer>) -> List<Reuse> {
   claim every reuse in result { is_modest(reuse, @fleet, @replay) }
   claim saved_by_reuses(result) == loss(old @replay) - loss(@replay)
@@ -344,10 +400,15 @@ fn Draft.reuse(edit self, take waiting: List<Offer>) -> List<Reuse> {
   }
 }
 
-// Takes the stand-in that saves the most. Once none saves anything, it finds where the strongest
-// bank in the store would save the most, and offers the weakest that does as well there.
+// Takes the waiting bank that saves the most, of those that are in the store by now. Once none
+// saves anything, it finds where the strongest bank in the store would save the most, and offers
+// the weakest that does as well there.
 fn Draft.next_offer(self, edit waiting: List<Offer>) -> Offer? {
-  savings = waiting.map(offer => @replay.saving(offer.tower, offer.capacity))
+  placed = @placement.placed_banks()
+  savings = waiting.map(offer => {
+    if placed.has(offer.bank) { 0 } else { @replay.saving(offer.tower, offer.capacity) }
+  })
+
   if savings.find_max_by(saving => saving) is some(best) and savings[best] > 0 {
     return waiting.remove(best)
   }

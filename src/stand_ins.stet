@@ -1,6 +1,6 @@
 // Finds the sites where a used bank would save as much as a new one, which could then go elsewhere.
 // These are only suggestions, which the plan takes up if it then loses less.
-import ./allocation
+import ./allocation { quick_effort }
 import ./input { Name }
 import ./replay { Replay }
 import ./units { Joules }
@@ -25,9 +25,6 @@ pub fn find_each(
     })
   })
 }
-
-// Freed banks may be placed many times over, so that tries only the ways to equip 6 weak sites.
-const quick_effort = 64
 
 // As many stand-ins as can be sent together, starting with these towers. A new bank that's freed
 // goes on to the next best site, where another used one may free it again.
