@@ -983,3 +983,106 @@ test "a new bank goes to a site that gains once a used bank has mended its relay
       """
   })
 }
+
+test "having a new bank doesn't keep the stronger used one in the store" with scenarios {
+  rows = """
+    2026-12-01 00:00,Soba,install,,B1
+    2026-12-01 00:00,Soba,load,2000,
+    2026-12-01 00:00,Soba,charger,2400,
+    2026-12-01 00:00,Soba,mains_on,,
+    2026-12-02 10:00,Soba,mains_off,,
+    2026-12-02 11:00,Soba,shutdown,,
+    2026-12-02 16:00,Soba,mains_on,,
+    2026-12-01 00:00,,test,5200,U1
+    2026-12-01 00:00,,test,19000,U2
+    """
+
+  others = List.filled_by(20, at => " S{(at + 1).zero_pad(2)},").join("")
+  with_rated_region("Soba,{others}", "B1,9600 U1,9600 U2,19200", rows, () => {
+    expect output(learn_region) == """
+      Added 9 new rows.
+
+      Limits that changed
+      Bank  Site        Was (Wh)          Now (Wh)
+      B1    Soba      0 to 9,600    1,900 to 2,100
+      U1    (store)   0 to 9,600    4,940 to 5,460
+      U2    (store)  0 to 19,200  18,050 to 19,200
+      """
+    expect output("plan --new 1 --size 4800") == """
+      Replayed the cuts from 2026-11-02 16:00 to 2026-12-02 16:00.
+      Tower-minutes lost: 297 with today's banks, and 0 with this plan.
+
+      Keep 1 new bank back: no other site is known to gain from one.
+
+      Move used banks, in this order
+      Bank  Proved (Wh)  To    Relays for  Take out      Holds (Wh)  Saves (min)
+      U2         18,050  Soba           0  B1        1,900 to 2,100          297
+
+      Left in the store
+      Bank      Holds (Wh)  Could serve
+      U1    4,940 to 5,460  nowhere that's proved
+      B1    1,900 to 2,100  nowhere that's proved
+      """
+  })
+}
+
+test "a new bank doesn't take the place of a used one that would save more" with scenarios {
+  rows = """
+    2026-12-01 00:00,Soba,install,,B1
+    2026-12-01 00:00,Soba,load,3000,
+    2026-12-01 00:00,Soba,charger,2400,
+    2026-12-01 00:00,Soba,mains_on,,
+    2026-12-02 10:00,Soba,mains_off,,
+    2026-12-02 10:20,Soba,shutdown,,
+    2026-12-02 16:00,Soba,mains_on,,
+    2026-12-01 00:00,Giwa,install,,B2
+    2026-12-01 00:00,Giwa,load,1500,
+    2026-12-01 00:00,Giwa,charger,2400,
+    2026-12-01 00:00,Giwa,mains_on,,
+    2026-12-02 10:00,Giwa,mains_off,,
+    2026-12-02 12:00,Giwa,shutdown,,
+    2026-12-02 16:00,Giwa,mains_on,,
+    2026-12-01 00:00,Kudan,install,,B3
+    2026-12-01 00:00,Kudan,load,1000,
+    2026-12-01 00:00,Kudan,charger,2400,
+    2026-12-01 00:00,Kudan,mains_on,,
+    2026-12-02 10:00,Kudan,mains_off,,
+    2026-12-02 14:00,Kudan,shutdown,,
+    2026-12-02 14:30,Kudan,mains_on,,
+    2026-12-01 00:00,,test,19000,U1
+    2026-12-01 00:00,,test,9500,U2
+    """
+
+  with_rated_region("Soba, Giwa, Kudan,", "B1,9600 B2,9600 B3,9600 U1,19200 U2,9600", rows, () => {
+    expect output(learn_region) == """
+      Added 23 new rows.
+
+      Limits that changed
+      Bank  Site        Was (Wh)          Now (Wh)
+      B1    Soba      0 to 9,600      950 to 1,050
+      B2    Giwa      0 to 9,600    2,850 to 3,150
+      B3    Kudan     0 to 9,600    3,800 to 4,200
+      U1    (store)  0 to 19,200  18,050 to 19,200
+      U2    (store)   0 to 9,600    9,025 to 9,600
+      """
+    expect output("plan --new 1 --size 4800") == """
+      Replayed the cuts from 2026-11-02 16:00 to 2026-12-02 16:00.
+      Tower-minutes lost: 591 with today's banks, and 0 with this plan.
+
+      Fit new 4,800 Wh banks, in this order
+      Rank  Site   Relays for  Take out      Holds (Wh)  Saves (min)
+         1  Kudan           0  B3        3,800 to 4,200           18
+
+      Move used banks, in this order
+      Bank  Proved (Wh)  To    Relays for  Take out      Holds (Wh)  Saves (min)
+      U1         18,050  Soba           0  B1          950 to 1,050          339
+      U2          9,025  Giwa           0  B2        2,850 to 3,150          234
+
+      Left in the store
+      Bank      Holds (Wh)  Could serve
+      B3    3,800 to 4,200  nowhere that's proved
+      B2    2,850 to 3,150  nowhere that's proved
+      B1      950 to 1,050  nowhere that's proved
+      """
+  })
+}
