@@ -194,6 +194,13 @@ pub fn make(fleet: Fleet, request: Request) -> Plan {
   plan
 }
 
+// Before chargers, a plan with new banks never loses more than the plan with none.
+pub proof fn new_banks_do_no_harm(fleet: Fleet, request: Request) {
+  require request.new_banks > 0
+  claim place_banks(fleet, request).lost_after
+    <= place_banks(fleet, Request { new_banks: 0, new_capacity: 0, days: request.days }).lost_after
+}
+
 // The rating of the bank that a tower ends up with, or 0 if it has none.
 fn rating_after(plan: Plan, fleet: Fleet, request: Request, tower: Size) -> Joules {
   claim result == 0 or is_rated_after(plan, fleet, request, tower, result)

@@ -327,3 +327,11 @@ test "after a blackout, a plan does what it says, and leaves no bank over that w
     }
   })
 }
+
+test "after a blackout, new banks never make a plan lose more than it does with none" (seed: Int) {
+  plan_blackouts(seed, (fleet, _, new_wh, plan) => {
+    without = plan_for(fleet, 0, new_wh: 0)
+    expect plan.lost_after <= without.lost_after
+    expect plan_for(fleet, 0, new_wh: new_wh).reuses == without.reuses
+  })
+}
