@@ -32,6 +32,8 @@
 13. I get the same plan whether the readings come before the alarms, with them or in a later run.
 14. Before chargers, a new bank is kept back only if it would save nothing at any site, once the
     plan's other banks are in place.
+15. Before chargers, on a network of any size, a plan with new banks never loses more than the plan
+    with none.
 
 ## Other rules
 **The log**

@@ -76,6 +76,10 @@ New banks that are **left over** then go wherever they'd still save something, a
 a used bank has mended. One can take the place of a used bank, which is then free to go elsewhere.
 New banks are listed first all the same, so one that needs a later move can show a saving of 0.
 
+The program also tries **the used banks first**. It starts from the plan with no new banks, adds them
+all as if they were left over, and takes that plan if it loses less. So before chargers, having new
+banks is never worse than having none. One more new bank can still be worse than one fewer.
+
 `plan --chargers 5 --watts 6000` also places **new chargers**, one at a time, each where it saves
 the most on top of every earlier move. Ties go to the site that relays for more, then by name. A
 charger "Offers" its watts, or half the rating of the bank that its site ends up with if that's
@@ -102,10 +106,21 @@ before. Once the shutdown is older than the replayed days, the warning goes and 
 
 It exits with 1 if it refuses the input, with 2 for a wrong option or a file that it can't use, and
 with 3 if output was lost. Every run goes through the whole remembered log. For 3,000 sites and two
-years of cuts, that takes up to 12 seconds and 3 GB. A plan for over a thousand new banks, or for a
-whole year, can take twice as long, and trying stand-ins can double a plan's time again. Trying them
-one at a time on a small network adds up to a tenth of a second for 30 days. On 3,000 sites, 200
-chargers and `--why` add up to a second for 30 days, or about 15 if they're all in one chain.
+years of cuts, that takes up to 12 seconds and 3 GB. A plan with new banks takes longer, since it's
+made both ways, which about doubles the work. On that network, with routes of up to ten relays:
+
+| New banks | Tested banks in the store | Days | Takes about |
+|-:|-:|-:|-:|
+| 100 | 0 to 20 | 30 | 4 to 7 s |
+| 100 | 300 | 30 | 20 s |
+| 1,500 | 0 to 20 | 30 | 30 to 45 s |
+| 100 | 0 to 20 | 365 | 20 to 45 s |
+| 100 | 300 | 365 | 150 s |
+
+It can take minutes if most towers are behind one line of ten or more weak relays. Trying stand-ins
+one at a time on a small network usually adds up to a tenth of a second for 30 days, or a few seconds
+behind such a line. On 3,000 sites, 200 chargers and `--why` add up to a second for 30 days, or about
+15 if they're all in one chain.
 
 ## The files
 All are CSV with a header, and numbers are whole, with no commas.
@@ -192,9 +207,12 @@ program leaves out because it thinks that a row was lost. Finding gaps is only t
 - A used bank that's moved, or named as a spare, is counted for no more than its minimum, and for
   nothing if it's in doubt.
 - Stand-ins aside, the site for a used bank is picked by trying one bank from the store at each site
-  that has a weaker one and hasn't been changed. The pick is where that bank saves the most.
+  that has a weaker one and hasn't been changed. The pick is where that bank saves the most,
+  before any new banks that are left over then are placed.
 - A plan uses no more new banks than you have. Before chargers, it only keeps one back if that would
   save nothing at any site, with the plan's other banks in place.
+- Before chargers, a plan with new banks never loses more than the plan with none, on a network of
+  any size. That rests on the check below that placing the banks that were left over loses less.
 - Before chargers, a plan loses less than the one that the program makes by placing the new banks
   first, or else it's that very plan.
 - A plan uses no more chargers than you have, and gives no site two. Each saves something. The replay
@@ -225,9 +243,11 @@ lose less.
   names a site only then.
 - That no other choice of sites for the new banks saves more, against trying them all on small
   networks. If a route has too many weak sites to try every choice, which takes more than 12, the
-  plan says so. That's before any used bank stands in.
+  plan says so. That's with the new banks placed first, and before any used bank is moved.
 - On small networks, that a plan loses no more than a plain model does by placing the new banks
   first, or by sending any one stand-in that would be down no longer than the new bank.
+- That placing the new banks that were left over passes its check, and that it leaves no used bank in
+  the store that would help a site that the plan hasn't changed.
 - That each charger goes where it saves the most, how ties go, and that none is kept back that would
   help by itself. Also what a new charger stores, and when a cut is too long for a full bank. All are
   tested against a model that steps through the day.

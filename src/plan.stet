@@ -26,6 +26,10 @@ fn Request.without_chargers(self) -> Request {
   Request { new_banks: @new_banks, new_capacity: @new_capacity, days: @days }
 }
 
+fn Request.without_new_banks(self) -> Request {
+  Request { new_banks: 0, new_capacity: 0, days: @days }
+}
+
 // A saving is in tower-seconds, and is on top of those of the moves before it.
 pub data Move { tower: Size, takes_out: Name?, saving: Int }
 
@@ -39,7 +43,7 @@ pub data Plan {
   lost_before: Int,
   lost_after: Int,
   replacements: List<Move>,
-  is_best: Bool,
+  is_best: Bool,  // Whether every choice of sites was tried, when the new banks were placed first.
   reuses: List<Reuse>,
   upgrades: List<Upgrade> = [],
   spares: List<Spare>,
@@ -197,8 +201,14 @@ pub fn make(fleet: Fleet, request: Request) -> Plan {
 // Before chargers, a plan with new banks never loses more than the plan with none.
 pub proof fn new_banks_do_no_harm(fleet: Fleet, request: Request) {
   require request.new_banks > 0
-  claim place_banks(fleet, request).lost_after
-    <= place_banks(fleet, Request { new_banks: 0, new_capacity: 0, days: request.days }).lost_after
+  claim if place_banks(fleet, request) returns plan
+      and place_banks(fleet, Request {
+        new_banks: 0,
+        new_capacity: 0,
+        days: request.days,
+      }) returns plain {
+    plan.lost_after <= plain.lost_after
+  }
 }
 
 // The rating of the bank that a tower ends up with, or 0 if it has none.
@@ -221,8 +231,24 @@ fn place_banks(fleet: Fleet, request: Request) -> Plan {
   // No plan loses more than placing the new banks first would, and on a tie it's that plan.
   claim is_better_or_same(result, plan_with(Draft.new(fleet, request.days), request, []))
 
+  // Nor more than the plan with no new banks.
+  claim if request.new_banks == 0 {
+    result.lost_after == with_stand_ins(Draft.new(fleet, request.days), request).lost_after
+  } else {
+    result.lost_after
+      <= with_stand_ins(Draft.new(fleet, request.days), request.without_new_banks()).lost_after
+  }
+
   today = Draft.new(fleet, request.days)
-  top_up(with_stand_ins(today, request), today, request)
+  if request.new_banks == 0 { return with_stand_ins(today, request) }
+  new_first = top_up(with_stand_ins(today, request), today, request)
+
+  // A new bank, or its stand-in, can take a site where a stronger used one would have saved more.
+  // So this also starts from the plan with no new banks, and adds them to that.
+  used_only = with_stand_ins(today, request.without_new_banks())
+  used_first = top_up(used_only, today, request)
+  if used_first.lost_after >= new_first.lost_after { return new_first }
+  Plan { ..used_first, is_best: new_first.is_best }
 }
 
 // Gives the new banks that a plan has left over to the sites that would still gain from one. Used

@@ -199,6 +199,7 @@ test "no plan loses more than placing the new banks first, or than sparing one o
 
 // The moves and the minutes lost, for sites that have no banks, and a store whose banks u0, u1 and
 // so on were tested at these kWh. A network that's padded is too large to try them one at a time.
+// If the finished plan isn't the one that the stand-ins gave, this shows both.
 fn moves_for(listed: Str, cuts: [(Str, Int)], store: [Int], banks: Size, padding: Int) -> Text {
   var rows = cuts.map(((site, hours)) => commission(site) + cut(site, 20, 20 + hours))
   for at, kwh in store { rows.push(row(0, ",test,{kwh * 1000},u{at}")) }
@@ -208,7 +209,13 @@ fn moves_for(listed: Str, cuts: [(Str, Int)], store: [Int], banks: Size, padding
     rows,
   )
 
-  plan = plan_for(fleet, banks)
+  request = Request { new_banks: banks, new_capacity: units.joules(9000), days: 30 }
+  first = moves_of(fleet, with_stand_ins(Draft.new(fleet, request.days), request))
+  finished = moves_of(fleet, make(fleet, request))
+  if finished == first { first } else { "{first}, and then {finished}" }
+}
+
+fn moves_of(fleet: Fleet, plan: Plan) -> Text {
   moves = sites(fleet, plan.replacements).map(site => "new to {site}") + reused(fleet, plan)
   "{moves.join(", ")}: {plan.lost_after / 60}"
 }
@@ -217,7 +224,7 @@ test "a new bank isn't spared for a tie, or by a used one that has proved too li
   padding = each(0, 30)
   expect moves_for("A, B,", [("A", 3), ("B", 2)], [4], 1, padding) == "new to A, u0 to B: 0"
   expect moves_for("A, B, a,A b,A", [("A", 4), ("B", 9)], [4], 1, padding)
-    == "new to A, u0 to B: 312"
+    == "new to A, u0 to B: 312, and then new to B, u0 to A: 36"
 }
 
 test "a used bank that's stronger than a new one stays where it saves more" {

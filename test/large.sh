@@ -106,6 +106,12 @@ done
 grep -q '^ 100  s' plan
 test "$(grep -c '^u[0-9]* *9,120  s' plan)" = 20
 
+# New banks that are weaker than those never make the plan lose more than having none.
+lost() { "$PROGRAM" plan "$@" | tr -d , | awk 'NR == 2 { print $8 }'; }
+without=$(lost)
+test "$(lost --new 1 --size 4800)" -le "$without"
+test "$(lost --new 100 --size 4800)" -le "$without"
+
 # Chargers change no other table. The savings add up to the difference between the totals, and the
 # blame to what's still lost, give or take half a minute for each number that's rounded.
 timeout 120 "$PROGRAM" plan --new 100 --size 9600 --chargers 200 --watts 6000 --why > charged
