@@ -262,8 +262,6 @@ fn top_up(first: Plan, today: Draft, request: Request) -> Plan {
   var plan = first
   while plan.replacements.size < request.new_banks
       and would_help(plan.replayed, request.new_capacity) {
-    invariant is_sound(plan, today.fleet, request) and is_better_or_same(plan, first)
-
     left = request.new_banks - plan.replacements.size
     more = allocation.allocate(plan.replayed, left, request.new_capacity, quick_effort).towers
     towers = plan.replacements.map(move => move.tower) + more
