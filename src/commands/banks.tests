@@ -146,25 +146,18 @@ test "if nothing is still lost, there's no table to say why" with scenarios {
 }
 
 test "a new bank goes to a site that gains once a used bank has mended its relay" with scenarios {
-  rows = """
-    2026-12-01 00:00,Soba,install,,B1
-    2026-12-01 00:00,Soba,load,4000,
-    2026-12-01 00:00,Soba,charger,2400,
-    2026-12-01 00:00,Soba,mains_on,,
+  openings = [
+    opening("Soba", "B1", load: 4000, charger: 2400),
+    opening("Giwa", "B2", charger: 2400),
+    opening("Kudan", "B3", load: 1200, charger: 2400),
+  ]
+  rows = openings.join("") + """
     2026-12-02 10:00,Soba,mains_off,,
     2026-12-02 11:12,Soba,shutdown,,
     2026-12-02 14:00,Soba,mains_on,,
-    2026-12-01 00:00,Giwa,install,,B2
-    2026-12-01 00:00,Giwa,load,1000,
-    2026-12-01 00:00,Giwa,charger,2400,
-    2026-12-01 00:00,Giwa,mains_on,,
     2026-12-02 10:00,Giwa,mains_off,,
     2026-12-02 12:00,Giwa,shutdown,,
     2026-12-02 14:00,Giwa,mains_on,,
-    2026-12-01 00:00,Kudan,install,,B3
-    2026-12-01 00:00,Kudan,load,1200,
-    2026-12-01 00:00,Kudan,charger,2400,
-    2026-12-01 00:00,Kudan,mains_on,,
     2026-12-02 10:00,Kudan,mains_off,,
     2026-12-02 11:52,Kudan,shutdown,,
     2026-12-02 14:00,Kudan,mains_on,,
@@ -204,11 +197,7 @@ test "a new bank goes to a site that gains once a used bank has mended its relay
 }
 
 test "having a new bank doesn't keep the stronger used one in the store" with scenarios {
-  rows = """
-    2026-12-01 00:00,Soba,install,,B1
-    2026-12-01 00:00,Soba,load,2000,
-    2026-12-01 00:00,Soba,charger,2400,
-    2026-12-01 00:00,Soba,mains_on,,
+  rows = opening("Soba", "B1", load: 2000, charger: 2400) + """
     2026-12-02 10:00,Soba,mains_off,,
     2026-12-02 11:00,Soba,shutdown,,
     2026-12-02 16:00,Soba,mains_on,,
@@ -246,25 +235,18 @@ test "having a new bank doesn't keep the stronger used one in the store" with sc
 }
 
 test "a new bank doesn't take the place of a used one that would save more" with scenarios {
-  rows = """
-    2026-12-01 00:00,Soba,install,,B1
-    2026-12-01 00:00,Soba,load,3000,
-    2026-12-01 00:00,Soba,charger,2400,
-    2026-12-01 00:00,Soba,mains_on,,
+  openings = [
+    opening("Soba", "B1", load: 3000, charger: 2400),
+    opening("Giwa", "B2", load: 1500, charger: 2400),
+    opening("Kudan", "B3", charger: 2400),
+  ]
+  rows = openings.join("") + """
     2026-12-02 10:00,Soba,mains_off,,
     2026-12-02 10:20,Soba,shutdown,,
     2026-12-02 16:00,Soba,mains_on,,
-    2026-12-01 00:00,Giwa,install,,B2
-    2026-12-01 00:00,Giwa,load,1500,
-    2026-12-01 00:00,Giwa,charger,2400,
-    2026-12-01 00:00,Giwa,mains_on,,
     2026-12-02 10:00,Giwa,mains_off,,
     2026-12-02 12:00,Giwa,shutdown,,
     2026-12-02 16:00,Giwa,mains_on,,
-    2026-12-01 00:00,Kudan,install,,B3
-    2026-12-01 00:00,Kudan,load,1000,
-    2026-12-01 00:00,Kudan,charger,2400,
-    2026-12-01 00:00,Kudan,mains_on,,
     2026-12-02 10:00,Kudan,mains_off,,
     2026-12-02 14:00,Kudan,shutdown,,
     2026-12-02 14:30,Kudan,mains_on,,

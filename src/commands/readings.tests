@@ -1,6 +1,6 @@
 // Load and charger readings that come late, or could mislead.
 import server/scenarios { write_file }
-import ./scenes { header, learn_region, output, with_rated_region, with_region }
+import ./scenes { header, learn_region, opening, output, with_rated_region, with_region }
 
 const alarms_and_visits = """
   2026-12-01 00:00,Soba,install,,B1
@@ -176,18 +176,15 @@ test "a first load covers neither a gap nor a later 0, and nothing is assumed wi
 }
 
 test "a large charger, a dead site's meter and a visit's mains row mislead nothing" with scenarios {
-  rows = """
-    2026-12-01 00:00,Shika,install,,B1
-    2026-12-01 00:00,Shika,load,1000,
-    2026-12-01 00:00,Shika,charger,12000,
-    2026-12-01 00:00,Shika,mains_on,,
+  openings = [
+    opening("Shika", "B1", charger: 12000),
+    opening("Kudan", "B2", charger: 12000),
+    opening("Maigana", "B4", charger: 2400),
+  ]
+  rows = openings.join("") + """
     2026-12-01 00:50,Shika,mains_off,,
     2026-12-01 02:50,Shika,shutdown,,
     2026-12-01 04:00,Shika,mains_on,,
-    2026-12-01 00:00,Kudan,install,,B2
-    2026-12-01 00:00,Kudan,load,1000,
-    2026-12-01 00:00,Kudan,charger,12000,
-    2026-12-01 00:00,Kudan,mains_on,,
     2026-12-01 04:00,Kudan,mains_off,,
     2026-12-01 06:00,Kudan,shutdown,,
     2026-12-01 07:00,Kudan,mains_on,,
@@ -201,10 +198,6 @@ test "a large charger, a dead site's meter and a visit's mains row mislead nothi
     2026-12-02 16:00,Zaria,load,30,
     2026-12-03 00:00,Zaria,load,1000,
     2026-12-03 00:00,,test,2000,B3
-    2026-12-01 00:00,Maigana,install,,B4
-    2026-12-01 00:00,Maigana,load,1000,
-    2026-12-01 00:00,Maigana,charger,2400,
-    2026-12-01 00:00,Maigana,mains_on,,
     2026-12-02 00:00,Maigana,load,1200,
     2026-12-02 00:00,Maigana,charger,3000,
     2026-12-02 00:00,Maigana,mains_on,,
