@@ -319,14 +319,6 @@ test "a lost mains or generator row misleads no limit, once the next one has com
   steps: Steps,
   can_fade: Bool,
 ) {
-  expect_lost_rows_mislead_no_limit(seed, steps, can_fade)
-}
-
-test "nor does one that makes a meter's reading at a dead site look like a load" {
-  expect_lost_rows_mislead_no_limit(31, 68, true)
-}
-
-fn expect_lost_rows_mislead_no_limit(seed: Int, steps: Steps, can_fade: Bool) {
   var region = Region.new(seed)
   for edit site in region.sites { site.loss = 0.1 }
   region.live(steps, can_fade)
@@ -338,6 +330,46 @@ fn expect_lost_rows_mislead_no_limit(seed: Int, steps: Steps, can_fade: Bool) {
 
   fleet = region.learned()
   for bank in region.banks { bank.expect_within(fleet.limits[bank.name], region.now) }
+}
+
+// The mains is off at A for a day, which is longer than any bank lasts. Returns when it shut down.
+fn Region.run_flat(edit self) -> Int {
+  @sites[0].flip_mains(edit @rng, @now)
+  @wait(day)
+  @sites[0].down_since else panic("the bank has run out")
+}
+
+// The mains comes back at A for a day, which fills any bank.
+fn Region.refill(edit self) {
+  @sites[0].flip_mains(edit @rng, @now)
+  @sites[0].down_since = none
+  @wait(day)
+}
+
+// A random life draws this case only once in several minutes, and a seed that drew it would stop
+// doing so with any change to the simulation. So the steps are fixed, and the seed picks the bank.
+test "a lost row that makes a dead site's reading look like a load misleads no limit" {
+  var region = Region.new(each(0..8))
+  region.wait(day)
+  _ = region.run_flat()
+
+  // A flicker loses its mains_off, so the site seems to be up when its meter reads 0.
+  region.sites[0].note(region.now, "mains_on")
+  region.wait(tick)
+  region.sites[0].read_meter(region.now, 0)
+  region.wait(tick)
+  region.refill()
+
+  // What the meter reads at the next shutdown isn't under a quarter of that.
+  shutdown = region.run_flat()
+  if region.sites[0].last_reading != shutdown { region.sites[0].read_meter(shutdown, 40) }
+  region.refill()
+
+  // If 40 W were taken for the load, this cut would show a tiny bank.
+  _ = region.run_flat()
+  fleet = region.learned()
+  expect fleet.timelines["A"].gaps.size == 1
+  region.banks[0].expect_within(fleet.limits["x"], region.now)
 }
 
 // x holds 8 kWh on the first day, when a long cut proves it, and has faded to 4 kWh by this day.
