@@ -122,7 +122,7 @@ test "what the meter falls to as the site shuts down isn't its load" {
     == (1900, 2100)
 }
 
-test "nor is it the load because a gap let a dead site's reading pass for the last one" {
+test "a dead site's reading isn't the load, even if a gap let another pass for the last one" {
   // The mains came and went at hour 23, and its mains_off was lost. The site was down until 24.
   lost = cut("A", 20, 23, shutdown: 22) + row(24 * hour, "A,mains_on")
   (time, watts) = each((24 * hour, 0), (24 * hour - 1, 0), (24 * hour - 1, 40))
@@ -239,7 +239,7 @@ test "a simulated bank's real capacity is always within its limits" (
 
 type Kilowatts = Int where 0 <= it <= 1000
 
-test "and so it is at a charger of any size" (
+test "a simulated bank's real capacity is within its limits at a charger of any size" (
   health: Percent,
   first_charge: Percent,
   periods: List<Period>,

@@ -1,7 +1,11 @@
+fn timeline_of(rows: [(Seconds, SiteEvent)]) -> Timeline {
+  build(rows.map(((time, event)) => SiteEntry { time, event }))
+}
+
 // A site with a load of 7 and a charger of 9, whose mains is on at time 0.
 fn site(rest: [(Seconds, SiteEvent)]) -> Timeline {
   start: List<(Seconds, SiteEvent)> = [(0, :load(7)), (0, :charger(9)), (0, :mains_on)]
-  build((start + rest).map(((time, event)) => SiteEntry { time, event }))
+  timeline_of(start + rest)
 }
 
 fn shown(stretches: [Stretch]) -> Text {
@@ -76,10 +80,7 @@ test "a site that may be up or down has no known load once its meter reads anoth
 
 test "a gap leaves the load alone unless it changed in the time in question" {
   expect site([(1, :load(8)), (1, :mains_off), (2, :load(8)), (3, :mains_off)]).load == 8
-  expect build([
-    SiteEntry { time: 5, event: :load(7) },
-    SiteEntry { time: 6, event: :generator_off },
-  ]).load == 7
+  expect timeline_of([(5, :load(7)), (6, :generator_off)]).load == 7
 }
 
 test "a load that's read with the row that shows a gap counts from then on" {
@@ -89,7 +90,7 @@ test "a load that's read with the row that shows a gap counts from then on" {
   expect timeline.gaps == [Gap { time: 2, fault: :no_mains_off }]
 }
 
-test "but not if the site is down before or after that second, or the load is a dead site's" {
+test "a load that's read as a gap shows is unknown if the site goes down or comes up then" {
   expect site([(2, :load(8)), (2, :shutdown)]).load is none
   expect site([(1, :shutdown), (2, :load(8)), (2, :mains_on)]).load is none
   expect site([(1, :load(8)), (2, :load(1)), (2, :shutdown), (2, :mains_on)]).load is none
@@ -109,14 +110,14 @@ test "nothing is measured without a reading, or before the first mains row" {
     (3, :mains_on),
     (4, :load(7)),
   ]
-  expect shown(build(entries.map(((time, event)) => SiteEntry { time, event })).stretches)
+  expect shown(timeline_of(entries).stretches)
     == "0-1 unknown, 1-2 early(battery), 2-2 early(ran_out), 2-3 early(down), 3-4 early(charging)"
 }
 
 // What's replayed for a site whose mains is on at time 0, and whose meters haven't been read.
 fn replayed(rest: [(Seconds, SiteEvent)]) -> Text {
   start: List<(Seconds, SiteEvent)> = [(0, :mains_on)]
-  shown(build((start + rest).map(((time, event)) => SiteEntry { time, event })).to_replay(0, 0))
+  shown(timeline_of(start + rest).to_replay(0, 0))
 }
 
 test "the first load and the first charger reading each reach back, and later ones don't" {
@@ -188,15 +189,24 @@ test "a period leaves out a shutdown at its edge" {
   expect shown(timeline.between(4, 9)) == "4-6 down(7)"
 }
 
-test "any entries give stretches with no break between them" (steps: List<(Bool, SiteEvent)>) {
-  var now = 0, rest = List<(Seconds, SiteEvent)>()
+// An event, and whether it comes a second after the one before it.
+type Step = (Bool, SiteEvent)
+
+// The steps as rows from time 0, and the time of the last.
+fn rows_of(steps: [Step]) -> (List<(Seconds, SiteEvent)>, Int) {
+  var now = 0, rows = List<(Seconds, SiteEvent)>()
   for (is_later, event) in steps {
     if is_later { now += 1 }
-    rest.push((now, event))
+    rows.push((now, event))
   }
 
+  (rows, now)
+}
+
+test "any entries give stretches with no break between them" (steps: List<Step>) {
+  (rows, now) = rows_of(steps)
   var reached = 0
-  for stretch in site(rest).stretches {
+  for stretch in site(rows).stretches {
     expect stretch.start == reached
     reached = stretch.end
   }
@@ -204,15 +214,9 @@ test "any entries give stretches with no break between them" (steps: List<(Bool,
   expect reached == now
 }
 
-test "whatever rows came before a shutdown, the cut after it is read as a cut" (
-  steps: List<(Bool, SiteEvent)>,
-) {
-  var now = 0, rest = List<(Seconds, SiteEvent)>()
-  for (is_later, event) in steps {
-    if is_later { now += 1 }
-    rest.push((now, event))
-  }
-
+test "whatever rows came before a shutdown, the cut after it is read as a cut" (steps: List<Step>) {
+  (earlier, now) = rows_of(steps)
+  var rest = earlier
   next: List<SiteEvent> = [:shutdown, :mains_on, :load(7), :mains_off, :shutdown, :mains_on]
   for at, event in next { rest.push((now + 1 + at, event)) }
   expect site(rest).between(now + 4, now + 6).map(stretch => stretch.supply)
@@ -220,15 +224,11 @@ test "whatever rows came before a shutdown, the cut after it is read as a cut" (
 }
 
 test "whatever gaps a visit's rows show, its load lasts through the next cut" (
-  steps: List<(Bool, SiteEvent)>,
+  steps: List<Step>,
   generator_rows: (Bool, Bool),
 ) {
-  var now = 0, rest = List<(Seconds, SiteEvent)>()
-  for (is_later, event) in steps {
-    if is_later { now += 1 }
-    rest.push((now, event))
-  }
-
+  (earlier, now) = rows_of(steps)
+  var rest = earlier
   rest.extend([(now + 1, :mains_on), (now + 2, :load(8)), (now + 2, :mains_on)])
   if generator_rows.0 { rest.push((now + 2, :generator_off)) }
   if generator_rows.1 { rest.push((now + 2, :generator_on)) }
