@@ -1,9 +1,9 @@
-import ./helpers { commission, cut, fleet_of, hour, install, row }
+import ./helpers { commission, cut, equipped, fleet_of, hour, row }
 import ./units { Seconds }
 
 // Each site's minutes not recharged, and in a cut too long. A has a bank of 6 kWh, and B has none.
 fn blamed(rows: [Text], start: Seconds = 0) -> List<(Int, Int)> {
-  sites = commission("A") + install(0, "A", "a") + commission("B")
+  sites = equipped("A") + commission("B")
   fleet = fleet_of("A, B,A C,B", "a,6000", rows + [sites])
   by_site(Replay.new(fleet, start, limits => limits.rated))[..2]
     .map(loss => (loss.not_recharged / 60, loss.cut_too_long / 60))

@@ -1,10 +1,10 @@
-import ./helpers { commission, cut, fleet_of, hour, install, row }
+import ./helpers { cut, equipped, fleet_of, hour, install, row }
 
 const day = 24
 
 // What's listed for A and for B, which relays for it. Times are in hours, and minimums in Wh.
 fn listed(rows: [Text], start: Int = 0) -> List<Text> {
-  sites = commission("A") + commission("B") + install(0, "A", "a") + install(0, "B", "b")
+  sites = equipped("A") + equipped("B")
   list(fleet_of("A,B B,", "a,10000 b,10000", rows + [sites]), Seconds(start * hour))
     .map(found => "{found.site} {found.bank} {found.time / hour} {found.had_proved / 3600}")
 }

@@ -1,8 +1,8 @@
-import ./helpers { commission, cut, fleet_of, hour, install, row }
+import ./helpers { commission, cut, equipped, fleet_of, hour, install, row }
 
 // The limits in Wh of x, a 10 kWh bank that starts at A.
 fn limits_after(rows: [Text]) -> (Int, Int) {
-  start: List<Text> = [commission("A"), commission("B"), install(0, "A", "x")]
+  start: List<Text> = [equipped("A", "x"), commission("B")]
   limits = fleet_of("A, B,", "x,10000 y,10000", start + rows).limits["x"]
   (limits.at_least / 3600, limits.at_most / 3600)
 }

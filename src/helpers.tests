@@ -1,9 +1,10 @@
-// Builds fleets for other modules' tests.
+// Builds fleets and plans for other modules' tests.
 import ./events
 import ./fleet { Fleet, Records }
 import ./input
 import ./network
-import ./units { Seconds }
+import ./plan { Plan, Request }
+import ./units { Seconds, Watts }
 
 pub const hour = 3600
 
@@ -21,6 +22,11 @@ pub fn install(at_hour: Int, site: Str, bank: Str) -> Text {
   row(at_hour * hour, "{site},install,,{bank}")
 }
 
+// A site that's commissioned with a bank. Unless that's named, site A has the bank a, and so on.
+pub fn equipped(site: Str, bank: Str? = none) -> Text {
+  commission(site) + install(0, site, bank else site.lower_ascii())
+}
+
 // A power cut, with its times in hours.
 pub fn cut(site: Str, start: Int, end: Int, shutdown: Int? = none) -> Text {
   rows = row(start * hour, "{site},mains_off") + row(end * hour, "{site},mains_on")
@@ -36,6 +42,33 @@ pub fn fleet_of(sites: Str, banks: Str, rows: [Text]) -> Fleet {
   })
 }
 
+pub fn request_for(
+  new_banks: Size,
+  new_wh: Int = 9000,
+  days: Size = 30,
+  chargers: Size = 0,
+  watts: Watts = 0,
+) -> Request {
+  Request {
+    new_banks,
+    new_capacity: units.joules(new_wh),
+    days,
+    new_chargers: chargers,
+    charger_watts: watts,
+  }
+}
+
+pub fn plan_for(
+  fleet: Fleet,
+  new_banks: Size,
+  new_wh: Int = 9000,
+  days: Size = 30,
+  chargers: Size = 0,
+  watts: Watts = 0,
+) -> Plan {
+  plan.make(fleet, request_for(new_banks, new_wh, days, chargers, watts))
+}
+
 type Hours = Int where 0 <= it <= 7
 type Choice = Int where 0 <= it <= 6
 
@@ -49,7 +82,7 @@ pub fn sketched_fleet(sketches: Sketches, spares: [Int] = []) -> Fleet {
   for at, sketch in sketches {
     relay = sketch.relay % (at + 1)
     sites.push(if relay == at { "s{at}," } else { "s{at},s{at - 1 - relay}" })
-    rows.extend([commission("s{at}"), install(0, "s{at}", "b{at}")])
+    rows.push(equipped("s{at}", "b{at}"))
     for day, (start, length) in sketch.cuts {
       rows.push(cut("s{at}", 1 + day * 16 + start, 2 + day * 16 + start + length))
     }

@@ -1,4 +1,4 @@
-import ./helpers { commission, cut, fleet_of, hour, install, row }
+import ./helpers { commission, cut, equipped, fleet_of, hour, install, row }
 import ./units
 
 fn listed(fleet: Fleet) -> List<Text> {
@@ -7,9 +7,7 @@ fn listed(fleet: Fleet) -> List<Text> {
 }
 
 // What's listed for a site with a 10 kWh bank.
-fn after(rows: Str) -> List<Text> {
-  listed(fleet_of("A,", "a,10000", [commission("A"), install(0, "A", "a"), rows]))
-}
+fn after(rows: Str) -> List<Text> { listed(fleet_of("A,", "a,10000", [equipped("A"), rows])) }
 
 test "a site needs no test once its bank is measured, or has proved half of its rating" {
   expect after(cut("A", 20, 30, shutdown: 22)) == []
@@ -30,7 +28,7 @@ test "a site whose evidence conflicts needs a test" {
 }
 
 test "a bank that's in doubt has all of its cuts at stake" {
-  rows = [commission("A"), install(0, "A", "a"), cut("A", 20, 32)]
+  rows = [equipped("A"), cut("A", 20, 32)]
   fleet = fleet_of("A,", "a,10000", rows)
   replay = Replay.new(fleet, 0, limits => limits.at_most)
   expect list(fleet, replay, Set()).map(inspection => inspection.at_stake) == [10 * hour]
@@ -50,9 +48,7 @@ test "a bank isn't blamed for the shutdowns of the one before it" {
 }
 
 test "the site with the most at stake comes first" {
-  rows = ["A", "B"].map(site => {
-    commission(site) + install(0, site, site.lower_ascii()) + cut(site, 1, 9, shutdown: 2)
-  })
+  rows = ["A", "B"].map(site => equipped(site) + cut(site, 1, 9, shutdown: 2))
 
   expect listed(fleet_of("A, B, C,B", "a,10000 b,10000", rows)) == ["b never_full", "a never_full"]
 }

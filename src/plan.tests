@@ -1,16 +1,12 @@
 import random
-import ./helpers { Sketches, commission, cut, fleet_of, hour, install, row, sketched_fleet }
-
-fn plan_for(fleet: Fleet, new_banks: Size, days: Size = 30, new_wh: Int = 9000) -> Plan {
-  make(fleet, Request { new_banks, new_capacity: units.joules(new_wh), days })
+import ./helpers {
+  Sketches, commission, cut, equipped, fleet_of, hour, install, plan_for, request_for, row,
+  sketched_fleet,
 }
 
 fn sites(fleet: Fleet, moves: [Move]) -> List<Text> {
   moves.map(move => fleet.network.towers[move.tower].name)
 }
-
-// Site A has the bank a, and so on.
-fn equipped(site: Str) -> Text { commission(site) + install(0, site, site.lower_ascii()) }
 
 test "replacements are ranked by the service that they save" {
   fleet = fleet_of("A, B, C,B", "a,9000 b,9000 c,9000", [
@@ -209,7 +205,7 @@ fn moves_for(listed: Str, cuts: [(Str, Int)], store: [Int], banks: Size, padding
     rows,
   )
 
-  request = Request { new_banks: banks, new_capacity: units.joules(9000), days: 30 }
+  request = request_for(banks)
   first = moves_of(fleet, with_stand_ins(Draft.new(fleet, request.days), request))
   finished = moves_of(fleet, make(fleet, request))
   if finished == first { first } else { "{first}, and then {finished}" }
@@ -298,7 +294,7 @@ fn blackout(edit rng: random.Rng, padding: Int) -> Fleet {
   for at in 0..1 + rng.below(8) {
     relay = rng.below(at + 1)
     listed.push(if relay == at { "s{at}," } else { "s{at},s{relay}" })
-    rows.extend([commission("s{at}"), install(0, "s{at}", "b{at}")])
+    rows.push(equipped("s{at}", "b{at}"))
     rows.push(row(hour, "s{at},load,{500 + rng.below(6000 / (at + 1))}"))
     rows.push(cut("s{at}", 2, 5 + rng.below(4)))
     held.push(rng.below(10_000 / (at + 1)))

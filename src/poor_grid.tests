@@ -1,8 +1,8 @@
 // Checks plans for generated regions on a poor grid, against a model that steps through the day.
 import ./blame { Loss }
 import ./fleet { Fleet }
-import ./helpers { fleet_of, hour, install, row }
-import ./plan { Plan, Request }
+import ./helpers { fleet_of, hour, install, plan_for, row }
+import ./plan { Plan }
 import ./units
 
 // The model counts in steps of 90 seconds, and in what a kilowatt supplies in one.
@@ -10,6 +10,7 @@ const step = 90
 const steps_per_hour = hour / step
 const unit = 1000 * step
 const hours = 12
+const new_wh = 4000
 
 type Power = mains | generator | cut | heavy_cut
 type Few = Int where 0 <= it <= 3
@@ -172,12 +173,6 @@ fn fit_charger(sites: Sites, edit kits: List<Kit>, kilowatts: Int) -> (Int, Int,
   (best, sites[best].readings[1] * 1000, offer * 1000, -change)
 }
 
-fn plan_for(fleet: Fleet, new_banks: Size, new_chargers: Size, kilowatts: Int) -> Plan {
-  new_capacity = units.joules(4000)
-  charger_watts = units.Watts(kilowatts * 1000)
-  plan.make(fleet, Request { new_banks, new_capacity, days: 30, new_chargers, charger_watts })
-}
-
 test "each charger goes where the model saves the most, and no bank's move changes" (
   sites: Sites,
   store: Store,
@@ -187,8 +182,8 @@ test "each charger goes where the model saves the most, and no bank's move chang
 ) {
   fleet = region(sites, store)
   kilowatts = 4 - weaker_by
-  without = plan_for(fleet, banks, 0, 0)
-  made = plan_for(fleet, banks, chargers, kilowatts)
+  without = plan_for(fleet, banks, new_wh)
+  made = plan_for(fleet, banks, new_wh, chargers: chargers, watts: units.Watts(kilowatts * 1000))
   expect made.replacements == without.replacements and made.reuses == without.reuses
   expect made.spares == without.spares and made.inspections == without.inspections
 
@@ -221,7 +216,7 @@ test "each step that a tower is out is blamed on the site and the cause that the
   chargers: Few,
 ) {
   fleet = region(sites, store)
-  made = plan_for(fleet, banks, chargers, 3)
+  made = plan_for(fleet, banks, new_wh, chargers: chargers, watts: 3000)
   var kits = kits_after(sites, fleet, made), expected = List.filled(sites.size, Loss {})
   for up in made.upgrades {
     kits[site_of(fleet, up.tower)].new_charger = up.offers / 1000

@@ -1,9 +1,11 @@
-import ./helpers { Sketches, commission, cut, fleet_of, hour, install, row, sketched_fleet }
+import ./helpers {
+  Sketches, commission, cut, equipped, fleet_of, hour, install, row, sketched_fleet,
+}
 
 fn kwh(amount: u8) -> Joules { units.joules(1000 * Int(amount)) }
 
 fn lost_hours(rows: [Text], capacity: u8, start: Seconds = 0) -> Int {
-  fleet = fleet_of("A,", "x,99000", [commission("A"), install(0, "A", "x"), rows.join("")])
+  fleet = fleet_of("A,", "x,99000", [equipped("A", "x"), rows.join("")])
   Replay.new(fleet, start, _ => kwh(capacity)).lost() / hour
 }
 

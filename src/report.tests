@@ -1,4 +1,4 @@
-import ./helpers { commission, cut, fleet_of, hour, install, row }
+import ./helpers { commission, cut, equipped, fleet_of, hour, request_for, row }
 import ./plan
 
 // The two numbers in a range such as "1,900 to 2,100" or "1:54 to 2:06", which is in minutes.
@@ -17,7 +17,7 @@ test "limits and endurance are rounded outward, so they hold all that the exact 
   lasted: Lasted,
 ) {
   fleet = fleet_of("A,", "x,10000", [
-    commission("A") + install(0, "A", "x") + row(hour, "A,load,{load}"),
+    equipped("A", "x") + row(hour, "A,load,{load}"),
     cut("A", 20, 30) + row(20 * hour + lasted, "A,shutdown"),
   ])
 
@@ -32,8 +32,8 @@ test "limits and endurance are rounded outward, so they hold all that the exact 
 
 test "a bank that's in doubt is shown to be" {
   fleet = fleet_of("A, B,", "a,10000 b,10000", [
-    commission("A") + install(0, "A", "a") + cut("A", 20, 30, shutdown: 22) + cut("A", 40, 48),
-    commission("B") + install(0, "B", "b") + cut("B", 20, 29),
+    equipped("A") + cut("A", 20, 30, shutdown: 22) + cut("A", 40, 48),
+    equipped("B") + cut("B", 20, 29),
     cut("B", 50, 52) + cut("B", 53, 59, shutdown: 54),
   ])
 
@@ -50,13 +50,13 @@ test "a plan whose search was cut short says so" {
   rows = List.filled_by(14, at => commission("s{at}") + cut("s{at}", 10 + at, 11 + at))
   weak_sites = each(12, 14)
   fleet = fleet_of(sites.join(" "), "", rows[..weak_sites])
-  request = Request { new_banks: 10, new_capacity: units.joules(9000), days: 30 }
+  request = request_for(10)
   expect planned(fleet, request, plan.make(fleet, request)).contains("a better one may exist")
     == (weak_sites > 12)
 }
 
 fn plan_text(fleet: Fleet, days: Size = 30) -> Text {
-  request = Request { new_banks: 1, new_capacity: units.joules(9000), days }
+  request = request_for(1, days: days)
   planned(fleet, request, plan.make(fleet, request))
 }
 
@@ -118,7 +118,7 @@ test "a site with no bank loses every hour when it had no power, or else the pla
   }
 
   fleet = fleet_of("A,", "", rows)
-  request = Request { new_banks: 0, new_capacity: 0, days: hours.size + 1 }
+  request = request_for(0, new_wh: 0, days: hours.size + 1)
   made = plan.make(fleet, request)
   text = planned(fleet, request, made)
   expect text.contains("That leaves out")
@@ -183,7 +183,7 @@ test "a silent site loses service only if it's down, and a tower behind it count
 
   end = steps.size + 1
   fleet = fleet_of("Relay, Behind,Relay", "x,1", rows + [row(end * 24 * hour, ",test,1,x")])
-  request = Request { new_banks: 0, new_capacity: 0, days }
+  request = request_for(0, new_wh: 0, days: days)
   made = plan.make(fleet, request)
   var lost_days = 0
   for day in end - days..end {
@@ -241,7 +241,7 @@ test "the plan warns of the last shutdown that took a bank below half of what it
   spells: Spells,
   is_recent: Bool,
 ) {
-  var rows: List<Text> = [commission("A"), install(0, "A", "x")], now = 0, bank = "x"
+  var rows: List<Text> = [equipped("A", "x")], now = 0, bank = "x"
   var warning: (Int, Int)? = none
   for spell in spells {
     half_wait = [1, 3, 12, 10 * 24][spell.wait] * hour
@@ -284,7 +284,7 @@ test "sites are blamed in order of their seconds and then by name, and each cell
 
   // C comes before A in the network.
   fleet = fleet_of("A,R B, C, D, R,", "", rows)
-  request = Request { new_banks: 0, new_capacity: 0, days: 30 }
+  request = request_for(0, new_wh: 0)
   text = planned(fleet, request, plan.make(fleet, request), says_why: true)
   expect table_rows(text, "Still lost with this plan")
     == ["D 0 0 0", "B 0 0 0", "A 0 0 0", "C 0 0 0", "(all) - 0 2"]

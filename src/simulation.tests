@@ -3,7 +3,7 @@
 import random { Rng }
 import ./capacity { Limits }
 import ./fleet { Fleet }
-import ./helpers { commission, cut, fleet_of, hour, install, row }
+import ./helpers { commission, cut, equipped, fleet_of, hour, row }
 
 const day = 24 * hour
 const rated = 10_000 * 3600
@@ -375,7 +375,7 @@ test "a lost row that makes a dead site's reading look like a load misleads no l
 // x holds 8 kWh on the first day, when a long cut proves it, and has faded to 4 kWh by this day.
 fn faded_limits(days: Int, rows: Str = "") -> (Int, Int) {
   limits = fleet_of("A,", "x,10000", [
-    commission("A") + install(0, "A", "x") + cut("A", 12, 20),
+    equipped("A", "x") + cut("A", 12, 20),
     cut("A", days * 24, days * 24 + 1) + rows,
   ]).limits["x"]
 

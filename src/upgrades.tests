@@ -1,14 +1,8 @@
-import ./helpers { commission, cut, fleet_of, hour, install, row }
-import ./plan { Plan, Request }
-
-fn plan_for(fleet: Fleet, new_chargers: Size, charger_watts: Watts, new_banks: Size = 0) -> Plan {
-  new_capacity = units.joules(9000)
-  plan.make(fleet, Request { new_banks, new_capacity, days: 30, new_chargers, charger_watts })
-}
+import ./helpers { commission, cut, equipped, fleet_of, hour, install, plan_for, row }
 
 // Each new charger's site, its offer, and the minutes that it saves.
 fn fitted(fleet: Fleet, count: Size, watts: Watts, new_banks: Size = 0) -> List<Text> {
-  plan_for(fleet, count, watts, new_banks).upgrades.map(upgrade => {
+  plan_for(fleet, new_banks, chargers: count, watts: watts).upgrades.map(upgrade => {
     "{fleet.network.towers[upgrade.tower].name} {upgrade.offers} {upgrade.saving / 60}"
   })
 }
@@ -18,10 +12,7 @@ fn close_cuts(site: Str, start: Int = 10) -> Text {
   cut(site, start, start + 6) + cut(site, start + 7, start + 13)
 }
 
-// Site A has the bank a, and so on.
-fn starved(site: Str, start: Int = 10) -> Text {
-  commission(site) + install(0, site, site.lower_ascii()) + close_cuts(site, start)
-}
+fn starved(site: Str, start: Int = 10) -> Text { equipped(site) + close_cuts(site, start) }
 
 test "a charger offers no more than half of its bank's rating, rounded down" {
   fleet = fleet_of("A,", "a,6001", [starved("A")])
@@ -46,7 +37,7 @@ test "a site gets none without a bank, or unless its latest reading is below the
 }
 
 test "none goes where it saves nothing, and no site gets two" {
-  rows = [starved("A"), commission("B"), install(0, "B", "b"), cut("B", 10, 20)]
+  rows = [starved("A"), equipped("B"), cut("B", 10, 20)]
   expect fitted(fleet_of("A, B,", "a,6000 b,6000", rows), 1 << 56, 6000) == ["A 3000 45"]
 }
 
