@@ -1,12 +1,10 @@
 // Finds the sites where a used bank would save as much as a new one, which could then go elsewhere.
 // These are only suggestions, which the plan takes up if it then loses less.
 import ./allocation { quick_effort }
+import ./draft { Transfer }
 import ./input { Name }
 import ./replay { Replay }
 import ./units { Joules }
-
-// A used bank, what it can be relied on for, and where it would go.
-pub data Offer { bank: Name, capacity: Joules, tower: Size }
 
 // Each bank that could stand in at one of these towers, once they all have new banks. `store` has
 // what each used bank can be relied on for, weakest first.
@@ -15,10 +13,10 @@ pub fn find_each(
   store: [(Name, Joules)],
   towers: [Size],
   new_capacity: Joules,
-) -> List<Offer> {
+) -> List<Transfer> {
   for tower in towers { replay.fit(tower, new_capacity) }
   towers.flat_map(tower => {
-    store[count_too_weak(replay, store, tower)..].map(((bank, capacity)) => Offer {
+    store[count_too_weak(replay, store, tower)..].map(((bank, capacity)) => Transfer {
       bank,
       capacity,
       tower,
@@ -33,20 +31,20 @@ pub fn find_together(
   take store: List<(Name, Joules)>,
   towers: [Size],
   new_capacity: Joules,
-) -> List<Offer> {
-  var offers = List<Offer>(), chosen = towers.sorted()
+) -> List<Transfer> {
+  var transfers = List<Transfer>(), chosen = towers.sorted()
   while not store.is_empty() {
     for tower in chosen { replay.fit(tower, new_capacity) }
 
     // Once a tower's relay is mended, its stand-in may no longer be enough.
-    offers.retain(offer => not chosen.has(offer.tower))
+    transfers.retain(transfer => not chosen.has(transfer.tower))
     var freed: Size = 0
     for tower in chosen {
       weakest = count_too_weak(replay, store, tower)
       if weakest == store.size { continue }
       (bank, capacity) = store.remove(weakest)
       replay.fit(tower, capacity)
-      offers.push(Offer { bank, capacity, tower })
+      transfers.push(Transfer { bank, capacity, tower })
       freed += 1
     }
 
@@ -54,7 +52,7 @@ pub fn find_together(
     chosen = allocation.allocate(replay, freed, new_capacity, quick_effort).towers.sorted()
   }
 
-  offers
+  transfers
 }
 
 // How many of the store's banks would lose more at this tower than the one that it has.
