@@ -48,7 +48,7 @@ pub fn Draft.carry_out(self, request: Request, chosen: Allocation, transfers: [T
     lost_before: @replay.lost(),
     lost_after: draft.replay.lost(),
     replacements,
-    is_best: chosen.is_best,
+    tried_every_choice: chosen.is_best,
     reuses,
     spares: draft.spares(),
     inspections: inspection.list(@fleet, draft.replay, draft.changed),

@@ -3,7 +3,7 @@ import ./events
 import ./fleet { Fleet, Records }
 import ./input
 import ./network
-import ./plan { Plan, Request }
+import ./plan { Move, Plan, Request }
 import ./units { Seconds, Watts }
 
 pub const hour = 3600
@@ -67,6 +67,14 @@ pub fn plan_for(
   watts: Watts = 0,
 ) -> Plan {
   plan.make(fleet, request_for(new_banks, new_wh, days, chargers, watts))
+}
+
+pub fn sites_of(fleet: Fleet, moves: [Move]) -> List<Text> {
+  moves.map(move => fleet.network.towers[move.tower].name)
+}
+
+pub fn reused(fleet: Fleet, plan: Plan) -> List<Text> {
+  plan.reuses.map(reuse => "{reuse.bank} to {fleet.network.towers[reuse.move.tower].name}")
 }
 
 type Hours = Int where 0 <= it <= 7

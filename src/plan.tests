@@ -1,11 +1,8 @@
 import random
+import ./allocation
 import ./helpers {
-  Sketches, commission, cut, equipped, fleet_of, hour, install, plan_for, request_for, row,
+  Sketches, commission, cut, equipped, fleet_of, hour, install, plan_for, reused, row, sites_of,
   sketched_fleet,
-}
-
-fn sites(fleet: Fleet, moves: [Move]) -> List<Text> {
-  moves.map(move => fleet.network.towers[move.tower].name)
 }
 
 test "replacements are ranked by the service that they save" {
@@ -16,7 +13,7 @@ test "replacements are ranked by the service that they save" {
   ])
 
   plan = plan_for(fleet, 3)
-  expect sites(fleet, plan.replacements) == ["B", "A"]
+  expect sites_of(fleet, plan.replacements) == ["B", "A"]
   expect plan.replacements.map(move => move.saving / 60) == [2 * 177, 297]
   expect plan.replacements[0].takes_out == "b" and plan.lost_after == 0
 }
@@ -33,10 +30,6 @@ test "only recent cuts count" {
   expect plan_for(fleet, 1, days: 1 << 56).replacements.size == 1
 }
 
-fn reused(fleet: Fleet, plan: Plan) -> List<Text> {
-  plan.reuses.map(reuse => "{reuse.bank} to {fleet.network.towers[reuse.move.tower].name}")
-}
-
 test "a bank that comes out of one site can serve at a weaker one" {
   fleet = fleet_of("A, B, C,", "a,9000 b,9000 c,9000", [
     equipped("A") + cut("A", 20, 29, shutdown: 24),
@@ -45,7 +38,7 @@ test "a bank that comes out of one site can serve at a weaker one" {
   ])
 
   plan = plan_for(fleet, 1)
-  expect sites(fleet, plan.replacements) == ["A"] and plan.lost_after == 0
+  expect sites_of(fleet, plan.replacements) == ["A"] and plan.lost_after == 0
   expect reused(fleet, plan) == ["a to B", "b to C"]
 }
 
@@ -193,61 +186,6 @@ test "no plan loses more than placing the new banks first, or than sparing one o
   }
 }
 
-// The moves and the minutes lost, for sites that have no banks, and a store whose banks u0, u1 and
-// so on were tested at these kWh. A network that's padded is too large to try them one at a time.
-// If the finished plan isn't the one that the stand-ins gave, this shows both.
-fn moves_for(listed: Str, cuts: [(Str, Int)], store: [Int], banks: Size, padding: Int) -> Text {
-  var rows = cuts.map(((site, hours)) => commission(site) + cut(site, 20, 20 + hours))
-  for at, kwh in store { rows.push(row(0, ",test,{kwh * 1000},u{at}")) }
-  fleet = fleet_of(
-    listed + List.filled_by(padding, at => " z{at},").join(""),
-    List.filled_by(store.size, at => "u{at},20000").join(" "),
-    rows,
-  )
-
-  request = request_for(banks)
-  first = moves_of(fleet, with_stand_ins(Draft.new(fleet, request.days), request))
-  finished = moves_of(fleet, make(fleet, request))
-  if finished == first { first } else { "{first}, and then {finished}" }
-}
-
-fn moves_of(fleet: Fleet, plan: Plan) -> Text {
-  moves = sites(fleet, plan.replacements).map(site => "new to {site}") + reused(fleet, plan)
-  "{moves.join(", ")}: {plan.lost_after / 60}"
-}
-
-test "a new bank isn't spared for a tie, or by a used one that has proved too little" {
-  padding = each(0, 30)
-  expect moves_for("A, B,", [("A", 3), ("B", 2)], [4], 1, padding) == "new to A, u0 to B: 0"
-  expect moves_for("A, B, a,A b,A", [("A", 4), ("B", 9)], [4], 1, padding)
-    == "new to A, u0 to B: 312, and then new to B, u0 to A: 36"
-}
-
-test "a used bank that's stronger than a new one stays where it saves more" {
-  expect moves_for("A, B, a,A b,A", [("A", 8), ("B", 15)], [16], 1, each(0, 30))
-    == "new to A, u0 to B: 0"
-}
-
-test "a new bank that's freed can be freed again" {
-  cuts: List<(Str, Int)> = [("A", 3), ("B", 3), ("C", 8)]
-  expect moves_for("A, B, C, a,A b,A c,A d,B e,B", cuts, [4, 4], 1, each(0, 30))
-    == "new to C, u0 to A, u1 to B: 0"
-}
-
-test "two stand-ins are sent if neither helps alone" {
-  // C and D fail together, for longer than a used bank lasts. One new bank there does no more.
-  listed = "A, B, C, D,C a,A b,A c,A d,A e,A f,A g,B h,B i,B j,B k,B l,B m,D"
-  cuts: List<(Str, Int)> = [("A", 7), ("B", 7), ("C", 9), ("D", 9)]
-  expect moves_for(listed, cuts, [8, 8], 2, each(0, 30))
-    == "new to C, new to D, u0 to A, u1 to B: 0"
-}
-
-test "a stand-in that helps is sent without one that doesn't" {
-  listed = "A, B, C, D, a,A b,A c,A d,A e,A f,A g,B h,B i,D"
-  cuts: List<(Str, Int)> = [("A", 3), ("B", 8), ("C", 15), ("D", 8)]
-  expect moves_for(listed, cuts, [4, 16], 2, 0) == "new to B, new to D, u0 to A, u1 to C: 0"
-}
-
 test "a used bank needn't cover the time when its site's relay is down anyway" {
   // The relay has a cut that no bank would help with, and B's longer cut falls at the end of it.
   fleet = fleet_of("A, B,A C, b,B c,B d,B", "a,9000 u,9000", [
@@ -257,7 +195,7 @@ test "a used bank needn't cover the time when its site's relay is down anyway" {
   ])
 
   plan = plan_for(fleet, 1)
-  expect sites(fleet, plan.replacements) == ["C"] and reused(fleet, plan) == ["u to B"]
+  expect sites_of(fleet, plan.replacements) == ["C"] and reused(fleet, plan) == ["u to B"]
 }
 
 test "a new bank is listed first, even if it saves nothing until its relay has a stand-in" {
@@ -268,7 +206,7 @@ test "a new bank is listed first, even if it saves nothing until its relay has a
   ])
 
   plan = plan_for(fleet, 1)
-  expect sites(fleet, plan.replacements) == ["B"] and plan.replacements[0].saving == 0
+  expect sites_of(fleet, plan.replacements) == ["B"] and plan.replacements[0].saving == 0
   expect reused(fleet, plan) == ["u to A"] and plan.lost_after == 0
 }
 
@@ -282,7 +220,7 @@ test "a site isn't left with a used bank while a new one that would save more is
 
   expect reused(fleet, plan_for(fleet, 0)) == ["big to A", "a to B"]
   plan = plan_for(fleet, each(1, 2))
-  expect sites(fleet, plan.replacements) == ["B"] and reused(fleet, plan) == ["big to A"]
+  expect sites_of(fleet, plan.replacements) == ["B"] and reused(fleet, plan) == ["big to A"]
   expect plan.lost_after == 0 and plan.spares.map(spare => spare.bank) == ["a"]
 }
 

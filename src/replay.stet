@@ -88,6 +88,7 @@ pub fn Replay.new(fleet: Fleet, start: Seconds, assumed: fn(Limits) -> Joules) -
 
   towers = fleet.network.towers
   stretches = towers.map(tower => fleet.timelines[tower.name].to_replay(start, fleet.now))
+  prove every at in 0..towers.size { timeline.are_in_order(stretches[at]) }
   capacities: List<Joules> = towers.map(tower => {
     if fleet.history.placement.bank_at(tower.name) is some(bank) {
       assumed(fleet.limits[bank])

@@ -137,7 +137,7 @@ fn replacements(fleet: Fleet, request: Request, plan: Plan) -> Text {
   )
 
   unused = request.new_banks - plan.replacements.size
-  if not plan.is_best {
+  if not plan.tried_every_choice {
     text += "\nA route has too many weak sites to try every choice, so a better one may exist.\n"
   } else {
     text += keep_back(unused, "new bank")
