@@ -2,6 +2,7 @@
 part timeline/reading, timeline/replaying, lemmas/timeline
 
 import ./events { SiteEntry, SiteEvent, site_entries_are_in_order }
+import ./load_meter { LoadMeter, Second, SiteState, usable }
 import ./logged { LoggedSite }
 import ./units { Seconds, Watts }
 

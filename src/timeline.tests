@@ -78,6 +78,20 @@ test "a site that may be up or down has no known load once its meter reads anoth
   expect site([(1, :shutdown), (2, :mains_off), (2, :mains_on), (3, :load(1))]).load == 7
 }
 
+test "a site that may have been up has no known load if its meter reads low as it comes back" {
+  twice: List<(Seconds, SiteEvent)> = [(1, :mains_off), (2, :shutdown), (3, :mains_off)]
+  expect site(twice + [(4, :load(1)), (4, :mains_on)]).load is none
+  expect site(twice + [(4, :load(8)), (4, :mains_on)]).load == 8
+}
+
+test "a shutdown in the second of a gap is left out if the load changed, though that load counts" {
+  (watts, is_kept) = each((7, true), (8, false))
+  timeline =
+    site([(1, :mains_off), (2, :load(watts)), (2, :generator_off), (2, :shutdown), (2, :mains_on)])
+  expect timeline.stretches.any(stretch => stretch.supply is :ran_out) == is_kept
+  expect timeline.load == watts
+}
+
 test "a gap leaves the load alone unless it changed in the time in question" {
   expect site([(1, :load(8)), (1, :mains_off), (2, :load(8)), (3, :mains_off)]).load == 8
   expect timeline_of([(5, :load(7)), (6, :generator_off)]).load == 7

@@ -16,9 +16,8 @@ type Builder {
   is_down: Bool = false,
   may_be_up: Bool = false,  // It has lost power again since it shut down, so it had some between.
   last_shutdown: Seconds = 0,
-  last_load: Watts? = none,  // Even if it's 0, or a gap has put it in question.
-  last_load_change: Seconds = 0,
-  highest_load: Watts = 0,
+  meter: LoadMeter = LoadMeter.new(),
+  gap_start: Seconds? = none,  // Of the longest gap that the present instant's rows show.
 }
 
 pub fn build(entries: [SiteEntry]) -> Timeline {
@@ -116,6 +115,8 @@ pub fn build(entries: [SiteEntry]) -> Timeline {
 }
 
 fn Builder.finish(take self) -> Timeline {
+  @timeline.load = @meter.load
+  @timeline.first_load = @meter.first_load
   @timeline.outage = if @is_down {
     Outage { since: @last_shutdown, supply: @supply(), lack: @lack() }
   } else {
@@ -138,14 +139,27 @@ spec fn Builder.agrees_on_readings(self, site: LoggedSite) -> Bool {
   @timeline.charger == site.charger
     and @timeline.first_charger == site.first_charger
     and (site.first_charger is not none or site.charger is none)
-    and @last_load == site.load
-    and @timeline.first_load == site.first_load
+    and @meter.last_load == site.load
+    and @meter.first_load == site.first_load
     and (site.first_load is not none or usable(site.load) is none)
-    and (@timeline.load is none or @timeline.load == usable(site.load))
+    and (@meter.load is none or @meter.load == usable(site.load))
 }
 
 spec fn Builder.is_sure_of(self, site: LoggedSite) -> Bool {
-  @timeline.load == usable(site.load) and not @may_be_up and not (@is_down and site.has_power())
+  @meter.load == usable(site.load)
+    and not @meter.has_had_gap
+    and not @may_be_up
+    and not (@is_down and site.has_power())
+}
+
+// Earlier stretches keep their times, and only a gap changes one, to unknown.
+spec fn Timeline.only_loses_to_gaps(self, earlier: [Stretch]) -> Bool {
+  earlier.size <= @stretches.size and every at, was in earlier {
+    stretch = @stretches[at]
+    stretch.start == was.start
+      and stretch.end == was.end
+      and (stretch.supply == was.supply or (stretch.supply is :unknown and not @gaps.is_empty()))
+  }
 }
 
 fn has(instant: [SiteEntry], event: SiteEvent) -> Bool {
@@ -172,11 +186,11 @@ fn Builder.supply(self) -> Supply {
   }
 
   if @mains.is_on is none { return :unknown }
-  if @timeline.first_load is none {
+  if @meter.first_load is none {
     return :early(if @is_down { :down } else { :battery })
   }
 
-  load = @timeline.load else return :unknown
+  load = @meter.load else return :unknown
   if @is_down { :down(load) } else { :battery(load) }
 }
 
@@ -186,7 +200,7 @@ fn Builder.lack(self) -> Lack? {
   if @mains.is_on is none { :mains_row } else { :load }
 }
 
-// Takes the rows of one instant, in the order in which they could have happened.
+// Takes the rows of one instant.
 fn Builder.apply(edit self, now: Seconds, instant: [SiteEntry]) {
   proved require every stretch in @timeline.stretches { stretch.end <= now }
   claim every site: LoggedSite {
@@ -203,24 +217,17 @@ fn Builder.apply(edit self, now: Seconds, instant: [SiteEntry]) {
   }
 
   claim if not old @is_down
-      and old @timeline.load != 0
+      and old @meter.load != 0
       and not has(instant, :shutdown)
       and logged.last_load(instant) is some(reading) {
-    @timeline.load == usable(reading)
+    @meter.load == usable(reading)
   }
 
   claim @timeline.gaps.size >= old @timeline.gaps.size
   claim old @mains.is_on is none or @mains.is_on is not none
 
-  // Earlier stretches keep their times, and only a gap changes one, to unknown.
   claim old @timeline.stretches.size <= @timeline.stretches.size <= old @timeline.stretches.size + 1
-  claim every at, was in old @timeline.stretches {
-    stretch = @timeline.stretches[at]
-    stretch.start == was.start
-      and stretch.end == was.end
-      and (stretch.supply == was.supply
-        or (stretch.supply is :unknown and not @timeline.gaps.is_empty()))
-  }
+  claim @timeline.only_loses_to_gaps(old @timeline.stretches)
 
   // The only one that's added is a shutdown.
   claim if @timeline.stretches.get(old @timeline.stretches.size) is some(added) {
@@ -233,40 +240,47 @@ fn Builder.apply(edit self, now: Seconds, instant: [SiteEntry]) {
         or (added.supply is :unknown and not @timeline.gaps.is_empty()))
   }
 
+  (was_down, may_be_up) = (@is_down, @may_be_up)
+  has_run_out = @read_alarms(now, instant)
+  reading = @read_meters(instant)
+  site = site_state(was_down, has(instant, :shutdown), @is_down)
+  @meter.follow(Second { time: now, reading, site, may_be_up, gap_start: @gap_start })
+  if has_run_out { @note_run_out(now) }
+}
+
+table site_state(was_down: Bool, has_shutdown: Bool, is_down: Bool) -> SiteState {
+  false | false | false => :up
+  false | true  | false => :restarting
+  true  | _     | true  => :down
+  _     | _     | _     => :turning
+}
+
+// Follows the power and any shutdown, in the order in which they could have happened. Returns
+// whether the bank ran out.
+fn Builder.read_alarms(edit self, now: Seconds, instant: [SiteEntry]) -> Bool {
+  claim @timeline.gaps.size >= old @timeline.gaps.size
+  claim if @timeline.gaps.is_empty() { @gap_start is none }
+  claim @timeline.stretches.size == old @timeline.stretches.size
+  claim @timeline.only_loses_to_gaps(old @timeline.stretches)
+
   mains = @switch(@mains, has(instant, :mains_on), has(instant, :mains_off))
   generator = @switch(@generator, has(instant, :generator_on), has(instant, :generator_off))
-  is_turning = if @is_down {
-    mains is :came_on or generator is :came_on
-  } else {
-    has(instant, :shutdown)
-  }
-
-  was_up = not @is_down
-  fresh_load = @read_meters(now, instant, is_turning)
-
-  // Without this, only a long search finds the proof.
-  prove every site: LoggedSite {
-    if (old self).agrees_with(site) { @agrees_on_readings(site.after(instant)) }
-  }
-
   (mains_since, generator_since) = (@mains.since, @generator.since)
+  @gap_start = none
   if mains is :went_off | :dipped { @switch_mains(now, false) }
   if generator is :went_off | :dipped { @switch_generator(now, false) }
-  if has(instant, :shutdown) { @shut_down(now) }
+  has_run_out = has(instant, :shutdown) and @shut_down(now)
   if mains is :came_on | :dipped { @switch_mains(now, true) }
   if generator is :came_on | :dipped { @switch_generator(now, true) }
 
   // A source that was off would have left the same two rows, so a dip doesn't show that it was on.
   if mains is :dipped { @mains.since = mains_since }
   if generator is :dipped { @generator.since = generator_since }
-
-  // A gap ends with the row that shows it, so it casts no doubt on what a running site draws now.
-  if was_up and not @is_down { @timeline.load = fresh_load else @timeline.load }
+  has_run_out
 }
 
-// `is_turning` says that the site goes down or comes back up in this instant. Returns the load that
-// was read, if it counts.
-fn Builder.read_meters(edit self, now: Seconds, instant: [SiteEntry], is_turning: Bool) -> Watts? {
+// Takes any charger reading, which always counts, and returns any load reading.
+fn Builder.read_meters(edit self, instant: [SiteEntry]) -> Watts? {
   var load: Watts? = none
   for at, entry in instant {
     invariant @timeline.charger == (logged.last_charger(instant[..at]) else old @timeline.charger)
@@ -277,37 +291,18 @@ fn Builder.read_meters(edit self, now: Seconds, instant: [SiteEntry], is_turning
   }
 
   @timeline.first_charger = @timeline.first_charger else @timeline.charger
-  if load is some(watts) { @read_load(now, watts, is_turning) }
-  if @timeline.load == load { load } else { none }
+  load
 }
 
-// What a meter reads while the site is off isn't the site's load. As the site turns, only the size
-// of the reading shows which it is, and that takes an earlier load to compare it with.
-fn Builder.read_load(edit self, now: Seconds, watts: Watts, is_turning: Bool) {
-  if @timeline.load == watts { return }
-  @last_load_change = now
-  was_running = if is_turning {
-    @timeline.first_load is not none and watts * 4 >= (@last_load else 0)
-  } else {
-    not @is_down
-  }
+// A shutdown is left out unless the load that led up to it is known, or is yet to be read.
+fn Builder.note_run_out(edit self, now: Seconds) {
+  proved require every stretch in @timeline.stretches { stretch.end <= now }
 
-  if was_running {
-    // After a gap, the last load may itself have been read while the site was off.
-    is_in_question = @timeline.load is none and not @timeline.gaps.is_empty()
-    may_be_off = is_turning and is_in_question and watts * 4 < @highest_load
-    @timeline.load = if may_be_off { none } else { usable(watts) }
-    @timeline.first_load = @timeline.first_load else usable(watts)
-    @last_load = watts
-    @highest_load = max(@highest_load, watts)
-  } else if @may_be_up {
-    @timeline.load = none
+  if @meter.first_load is none {
+    @timeline.stretches.push(Stretch { start: now, end: now, supply: :early(:ran_out) })
+  } else if @meter.load is not none and not @meter.changed_in(@gap_start) {
+    @timeline.stretches.push(Stretch { start: now, end: now, supply: :ran_out })
   }
-}
-
-// A load of 0 may be a site that's switched off or a meter that has failed, so it proves nothing.
-fn usable(load: Watts?) -> Watts? {
-  if load == 0 { none } else { load }
 }
 
 fn Builder.switch_mains(edit self, now: Seconds, is_on: Bool) {
@@ -339,25 +334,22 @@ fn Builder.follow_power(edit self, is_on: Bool) {
   @may_be_up = @is_down
 }
 
-fn Builder.shut_down(edit self, now: Seconds) {
-  proved require every stretch in @timeline.stretches { stretch.end <= now }
-
+// Returns whether the bank ran out, as it did if the site was up and is known to have had no power.
+fn Builder.shut_down(edit self, now: Seconds) -> Bool {
   // A flat bank's voltage bounces, and raises the alarm again.
-  if @is_down { return }
+  if @is_down { return false }
+  has_run_out = @mains.is_on == false and not @has_power()
   if @has_power() {
     since = min(@mains.on_since() else now, @generator.on_since() else now)
     @note_gap(since, now, :powered_shutdown)
 
     // The mains will soon have another row, but a generator that has died may never send one.
     if @generator.is_on == true { @generator = Source { is_on: false, since: now } }
-  } else if @supply() is :battery(_) {
-    @timeline.stretches.push(Stretch { start: now, end: now, supply: :ran_out })
-  } else if @supply() is :early(:battery) {
-    @timeline.stretches.push(Stretch { start: now, end: now, supply: :early(:ran_out) })
   }
 
   @is_down = true
   @last_shutdown = now
+  has_run_out
 }
 
 fn Source.on_since(self) -> Seconds? {
@@ -368,7 +360,5 @@ fn Builder.note_gap(edit self, since: Seconds, now: Seconds, fault: Fault) {
   @timeline.gaps.push(Gap { time: now, fault })
   first = @timeline.stretches.partition_point(stretch => stretch.end <= since)
   for edit stretch in @timeline.stretches[first..] { stretch.supply = :unknown }
-
-  // There's no telling whether the site was up or down when its meter read that.
-  if @last_load_change > since { @timeline.load = none }
+  @gap_start = min(@gap_start else since, since)
 }
