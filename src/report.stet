@@ -2,7 +2,7 @@
 import unicode { Align }
 import ./blame { Loss }
 import ./capacity { Limits }
-import ./chargers
+import ./collapse
 import ./fleet { Fleet }
 import ./input { Name, format_time }
 import ./memory { Update }
@@ -243,7 +243,7 @@ fn inspections(fleet: Fleet, plan: Plan) -> Text {
 }
 
 fn collapses(fleet: Fleet, plan: Plan) -> Text {
-  rows: List<List<Text>> = chargers.list(fleet, plan.start).map(collapse => [
+  rows: List<List<Text>> = collapse.list(fleet, plan.start).map(collapse => [
     collapse.site,
     collapse.bank,
     format_time(collapse.time),

@@ -1,4 +1,4 @@
-// Picks the sites where a dead charger may be making a sound bank look weak.
+// Finds the banks that have collapsed, where a dead charger may be making a sound one look weak.
 //
 // The log can't say which of the two failed, so this only warns, and changes no limit or move.
 import ./findings { Finding, Learner }
@@ -20,7 +20,7 @@ fn last_collapse(fleet: Fleet, site: Name, start: Seconds) -> Collapse? {
   bank = try fleet.history.placement.bank_at(site)
   rated = fleet.limits[bank].rated
   found = fleet.findings_of(bank)
-  for (at, maximum) in steep_falls(rated, found).reversed() {
+  for (at, maximum) in possible_collapses(rated, found).reversed() {
     time = found[at].start
     if time <= max(start, fleet.fitted(bank)) { break }
     had_proved = minimum_at(time, rated, found[..at])
@@ -30,16 +30,21 @@ fn last_collapse(fleet: Fleet, site: Name, start: Seconds) -> Collapse? {
   none
 }
 
-// The shutdowns that took the maximum below half of a minimum, even one that has lapsed, each with
-// its position and the maximum that it left. Only these are worth the time that `minimum_at` takes.
-fn steep_falls(rated: Joules, found: [Finding]) -> List<(Size, Joules)> {
-  var learner = Learner.new(rated), ageless = Learner.new(rated), falls = List<(Size, Joules)>()
+// The shutdowns that may be collapses, each with its position and the maximum that it left. Only
+// these are worth the time that `minimum_at` takes, which goes through the findings again.
+//
+// The findings let the minimum lapse just once, 180 days before the end of the log. But a shutdown
+// is judged by the minimum that counted when it happened, which may rest on a cut from before then.
+// So one learner gives the limits as they're shown, and a second keeps the minimum that has lapsed.
+fn possible_collapses(rated: Joules, found: [Finding]) -> List<(Size, Joules)> {
+  var as_shown = Learner.new(rated), never_lapsing = Learner.new(rated)
+  var falls = List<(Size, Joules)>()
   for at, finding in found {
-    before = learner.limits.at_most
-    minimum = max(learner.limits.at_least, ageless.limits.at_least)
-    learner.learn(finding)
-    learn_unless_aged(edit ageless, finding)
-    after = learner.limits.at_most
+    before = as_shown.limits.at_most
+    minimum = max(as_shown.limits.at_least, never_lapsing.limits.at_least)
+    as_shown.learn(finding)
+    learn_unless_aged(edit never_lapsing, finding)
+    after = as_shown.limits.at_most
     if finding.evidence is some(:shut_down) and after < before and 2 * after < minimum {
       falls.push((at, after))
     }
