@@ -1,4 +1,5 @@
 // What a plan is asked for, and what it says. It places the banks, and then the new chargers.
+import ./chargers { Upgrade }
 import ./fleet { Fleet }
 import ./input { Name }
 import ./inspection { Inspection }
@@ -6,7 +7,6 @@ import ./promises { has_same_banks, is_rated_after, loss, saved_by, saved_by_reu
 import ./replay { Replay }
 import ./search { place_banks }
 import ./units { Joules, Seconds, Watts }
-import ./upgrades { Upgrade }
 
 pub data Request {
   new_banks: Size,
@@ -51,8 +51,8 @@ pub fn make(fleet: Fleet, request: Request) -> Plan {
   claim result.lost_after <= place_banks(fleet, request.without_chargers()).lost_after
 
   // There are no more chargers than I have, and the replay counts just those.
-  claim result.upgrades.size <= request.new_chargers and upgrades.are_apart(result.upgrades)
-  claim upgrades.are_fitted(result.upgrades, result.replayed)
+  claim result.upgrades.size <= request.new_chargers and chargers.are_apart(result.upgrades)
+  claim chargers.are_fitted(result.upgrades, result.replayed)
 
   // Each offers what it can give or half of its bank's rating, whichever is less.
   claim every upgrade in result.upgrades {
@@ -68,14 +68,14 @@ pub fn make(fleet: Fleet, request: Request) -> Plan {
   claim result.lost_before - result.lost_after
     == saved_by(result.replacements)
       + saved_by_reuses(result.reuses)
-      + upgrades.saved_by(result.upgrades)
+      + chargers.saved_by(result.upgrades)
 
   var plan = place_banks(fleet, request.without_chargers())
   if request.new_chargers == 0 { return plan }
 
   ratings = List.filled_by(fleet.network.towers.size, at => rating_after(plan, fleet, request, at))
   plan.upgrades =
-    upgrades.place(edit plan.replayed, fleet, ratings, request.new_chargers, request.charger_watts)
+    chargers.place(edit plan.replayed, fleet, ratings, request.new_chargers, request.charger_watts)
   plan.lost_after = plan.replayed.lost()
   prove every upgrade in plan.upgrades {
     is_rated_after(plan, fleet, request, upgrade.tower, ratings[upgrade.tower])

@@ -1,11 +1,11 @@
 // The terms in which a plan's promises are stated. Only claims use this.
+import ./chargers
 import ./fleet { Fleet }
 import ./input { Name }
 import ./network
 import ./plan { Move, Plan, Request, Reuse, Spare }
 import ./replay { Replay }
 import ./units { Joules }
-import ./upgrades
 
 pub spec fn saved_by(moves: [Move]) -> Int { moves.sum(move => move.saving) }
 
@@ -45,7 +45,7 @@ pub spec fn is_sound(plan: Plan, fleet: Fleet, request: Request) -> Bool {
     and (every spare in plan.spares { is_enough(spare, fleet, plan.replayed) })
     // No charger has been placed yet.
     and plan.upgrades.is_empty()
-    and upgrades.are_fitted([], plan.replayed)
+    and chargers.are_fitted([], plan.replayed)
     // The savings add up, so none is claimed twice.
     and plan.lost_after == loss(plan.replayed)
     and plan.lost_before - plan.lost_after
