@@ -1,4 +1,5 @@
 // Chooses the sites where a few stronger chargers would have saved the most service.
+import ./charging
 import ./fleet { Fleet }
 import ./network { lost_service, saved_if_down }
 import ./replay { Replay }
@@ -42,9 +43,6 @@ pub spec fn are_fitted(upgrades: [Upgrade], replay: Replay) -> Bool {
       watts == 0 or any upgrade in upgrades { upgrade.tower == tower }
     }
 }
-
-// A bank can take half of its rating in an hour.
-fn offer(watts: Watts, rated: Joules) -> Watts { min(watts, rated / (2 * 3600)) }
 
 // Fits chargers one at a time, each where it saves the most. `ratings` has the rating of each
 // tower's bank, or 0 if it has none.
@@ -131,7 +129,7 @@ fn candidates(replay: Replay, fleet: Fleet, ratings: [Joules], watts: Watts) -> 
   var found = List<Upgrade>()
   for at, tower in fleet.network.towers {
     has = fleet.timelines[tower.name].charger else continue
-    offers = offer(watts, ratings[at])
+    offers = charging.usable_watts(ratings[at], watts)
     if has < offers {
       found.push(Upgrade { tower: at, has, offers, saving: replay.charger_saving(at, offers) })
     }

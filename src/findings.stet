@@ -1,5 +1,6 @@
 // All the evidence about one bank, in order of time, and the limits that follow from it.
 import ./capacity { Evidence, Limits, could_happen_while_fading }
+import ./charging
 import ./real { Life }
 import ./timeline { Stretch }
 import ./units { Joules, Seconds }
@@ -76,7 +77,7 @@ pub fn evidence_of(stretch: Stretch, rated: Joules) -> Finding {
   }
 
   evidence: Evidence? = match stretch.supply {
-    :charging(charger) => :recharged(units.stored_by_bank(rated, charger, stretch.duration()))
+    :charging(charger) => :recharged(charging.stored_range(rated, charger, stretch.duration()))
     :battery(load) => :survived(units.drawn(load, stretch.duration()))
     :ran_out => :shut_down
     :down(_) => none

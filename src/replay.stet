@@ -2,6 +2,7 @@
 part lemmas/replay
 
 import ./capacity { Limits }
+import ./charging
 import ./downtime { Downtime }
 import ./fleet { Fleet }
 import ./network { Network, Tower, counts_once, is_cut_off, is_outage_of, lost_at, lost_service }
@@ -39,8 +40,8 @@ pub fn simulate_site(
     match stretch.supply {
       :charging(_) if fills_at_once => charge = capacity
       :charging(charger) => {
-        stored = units.stored(max(charger, new_charger), stretch.duration())
-        charge = min(charge + (stored.least + stored.most) / 2, capacity)
+        stored = charging.stored_in_replay(max(charger, new_charger), stretch.duration())
+        charge = min(charge + stored, capacity)
       }
       :battery(load) | :down(load) => {
         needed = load * stretch.duration()

@@ -33,26 +33,5 @@ pub fn measured(capacity: WattHours) -> Energy {
   drawn(capacity, 3600)
 }
 
-// What a bank stores if it has room. It takes less than it's offered, most of all as it nears full.
-pub fn stored(charger: Watts, duration: Seconds) -> Energy {
-  // The range is from half of what was offered, rounded down, to all of it.
-  claim 2 * result.least <= charger * duration < 2 * (result.least + 1)
-  claim result.most == charger * duration
-
-  offered = charger * duration
-  Energy { least: offered / 2, most: offered }
-}
-
-// The same, allowing for a bank that takes only half of its rating in an hour. It may take more.
-pub fn stored_by_bank(rated: Joules, charger: Watts, duration: Seconds) -> Energy {
-  // It can be counted on for half of what it's offered or half of what it takes, whichever is less.
-  claim result.least == min(charger * duration / 2, rated / 3600 * duration / 4)
-  claim result.most == charger * duration
-
-  Energy { least: min(2 * charger, rated / 3600) * duration / 4, most: charger * duration }
-}
-
 expect drawn(1000, 60) == Energy { least: 57_000, most: 63_000 }
 expect measured(1000) == Energy { least: joules(950), most: joules(1050) }
-expect stored(1000, 60) == Energy { least: 30_000, most: 60_000 }
-expect stored_by_bank(joules(1000), 2000, 60) == Energy { least: 15_000, most: 120_000 }
