@@ -64,12 +64,14 @@
 - The first load is the earliest by its time that counts and isn't 0, even if it's in a gap. The first
   charger reading is simply the earliest. The replay uses each for all the time before it, apart from
   gaps and the time before the first mains row.
-- A site with no load reading has no cut replayed. With no charger reading, any power fills its bank.
+- A site with no load reading has no cut replayed. With no charger reading, the replay takes any power
+  to fill its bank.
 
 **The limits**
 - They learn nothing before a site's first mains row, from a cut before its first load, or from power
   before its first charger reading. A cut that's still going on counts as far as the site's last row.
-- A minimum counts for 180 days before the log's last row, and a maximum doesn't lapse.
+- The 180 days of a minimum count back from the log's last row, and a maximum doesn't lapse. Both are
+  rounded outward when they're shown.
 - No bank is credited with more than its rating, and none is taken to be full when it's fitted.
 - A test, or a shutdown from full, overrules older evidence that disagrees.
 - A bank's charge is unknown when its test ends, and is followed from that moment. A shutdown in the
@@ -83,34 +85,55 @@
   routes in normal use, which overstates what it loses. A lost minute is worth the same at every tower.
 - It starts with full banks, and they're full again after a gap. They store three quarters of what
   the charger offers, however large it is. A site with no bank is down for every cut.
-- A site that's still down is replayed up to the whole log's last row, at the load that it last drew.
+- A site that's still down is listed however long ago it shut down, and is replayed up to the whole
+  log's last row, at the load that it last drew. Any other is replayed to its own last row.
 - A site is listed under "Sites whose cuts weren't all replayed" only for time that's left out.
 
-**Where banks go**
-- A used bank that stands in for a new one has to save as much there, with the other new banks in
-  place. Stand-ins are listed first among the used banks, the one that saves the most at the top.
-- The other used banks are then placed one at a time, each where it saves the most. Of those that
-  save the same, the weakest goes. A bank in doubt is relied on for nothing. No site changes twice.
-- If new banks that were left over are then placed, the other used banks keep their sites. They're
-  listed afresh, stand-ins or not: next is the one that saves the most, of those in the store by
-  then. Any further moves come after them.
-- No new bank goes where it saves nothing. But its saving shows as 0 if it's no use until a used
-  bank, which is listed below it, reaches its relay.
+**How plans are searched**
+- Two plans are made for the banks, and the one that loses less is taken. On a tie, it's the first.
+- The first places the new banks where they save the most together. If a route has too many weak
+  sites to try every choice, which takes more than 12, the answer says so, whichever plan is taken.
+- A bank that's already in the store then stands in for a new one if it saves as much there, with
+  the other new banks in place, and the whole plan loses less with the new one elsewhere. A freed
+  bank goes where it saves the most, even if a used one would have gone there.
+- As many stand-ins as can be are tried all together. On up to 20 sites they're also added one at a
+  time, up to 100 tries. So on a larger network, one that was needed elsewhere can spoil the rest,
+  and one that gains nothing can go along with those that do. They're listed first among the used
+  banks, with the one that saves the most at the top.
+- The other used banks, including those taken out, are then placed one at a time, each where it saves
+  the most. Of those that save the same, the weakest goes. No site changes twice.
+- New banks that are left over then go wherever they'd still save something. One can take the place
+  of a used bank, which is then free to go elsewhere. The other used banks keep their sites, and are
+  listed afresh: next is the one that saves the most, of those in the store by then. Any further
+  moves come after them.
+- The second plan starts from the one with no new banks, and adds them all as if they were left over.
+- No new bank goes where it saves nothing. But new banks are listed first, so one's saving shows as 0
+  if it's no use until a used bank reaches its relay.
 
 **New chargers**
-- One offers `--watts`, or half the rating of the bank that its site ends up with if that's less,
-  rounded down. That's the rating even for a used bank that's counted at its minimum.
-- None goes where it saves nothing, no site gets two, and old chargers aren't moved.
-- With no chargers, `--watts` can be any whole number, and is ignored.
+- They go after the banks, one at a time, each where it saves the most on top of every earlier move.
+  Ties go to the site that relays for more, then by name. None goes where it saves nothing, no site
+  gets two, and old chargers aren't moved.
+- So a bank doesn't go where it would only help with a charger, and may go where a charger alone would
+  have done. Two chargers that would save much more together than apart can lose out.
+- The offer goes by the rating of the bank that the site ends up with, even a used one that's counted
+  at its minimum, and is rounded down. The site needs a bank, and a latest reading below the offer.
+- The replay uses the offer, or the reading that applies at the time if that's higher.
+- The total "with this plan" includes them, but spares, tests and warnings are as without them.
+- `--new` and `--chargers` default to 0. With no chargers, `--watts` can be any whole number.
 
 **Advice**
-- A bank left in the store is a spare for the sites whose recent cuts it would all have covered.
+- A bank left in the store is a spare for the sites whose recent cuts its minimum would all have
+  covered. As a spare, or for what's at stake, a bank in doubt is relied on for nothing.
 - A site that keeps its bank needs a test if the bank is in doubt or a reading is missing. It also
   does if the limits are over a quarter of the rating apart, and the bank either has proved less than
   half of its rating or shut down during the replayed days, even before the site's first readings.
-- A warning about a charger changes no limit or move. It shows the minimum as it was at the time,
-  even if that has since lapsed or was in doubt. A bank that's taken out and put back has left.
+- A warning about a charger is about the site's present bank, even if the plan gives it another, and
+  changes no limit or move. It goes by the minimum just before the shutdown, even if that has since
+  lapsed or was in doubt. It ends with a later test, when the bank leaves, even to be put back, or
+  once the shutdown is older than the replayed days. The low limits outlast it.
 - For `--why`, a cut is an unbroken spell with neither mains nor generator. A bank is full at the start
   of the replayed days and after a gap, so what's lost in the rest of such a cut is "Cut too long".
 - Each cell of that table is rounded from its own seconds, so a site can be listed with two zeros,
-  and a column can differ from its "(all)".
+  and a column can differ from its "(all)". Mending a site may not save all that it's blamed for,
+  since one behind it may be down too.

@@ -7,5 +7,10 @@ cp "$project"/example/*.csv .
 batteries() { "$PROGRAM" "$@" > out; }
 block() { sed -n "/^\`\`\`$1\$/,/^\`\`\`\$/p" "$project/README.md" | sed '1d;$d'; }
 
+# The log that it shows is accepted too.
+block csv > sample.csv
+batteries --memory sample learn --sites sites.csv --banks banks.csv sample.csv
+grep -q '^B02 .* 2,280 to 2,520$' out
+
 eval "$(block sh)"
 block text | diff - out
