@@ -77,6 +77,9 @@ pub fn make(fleet: Fleet, request: Request) -> Plan {
   plan.upgrades =
     chargers.place(edit plan.replayed, fleet, ratings, request.new_chargers, request.charger_watts)
   plan.lost_after = plan.replayed.lost()
+
+  // Without this, only a long search finds the proof.
+  prove chargers.saved_by(plan.upgrades) >= 0
   prove every upgrade in plan.upgrades {
     is_rated_after(plan, fleet, request, upgrade.tower, ratings[upgrade.tower])
   }
